@@ -1,0 +1,69 @@
+// Handles one connection: it reads each request, and sends the reply.
+import error
+import net
+import server/auth_throttle
+import server/config
+import server/listener
+import /share/files { File }
+import /share/protocol { Refusal, Reply, Request }
+import ./publishing
+
+pub const options: listener.Options = listener.Options {
+  shutdown_timeout: 10s,
+  memory_per_connection: 4 * files.block_size,
+}
+
+// A refusal closes the connection. The caller may be speaking another protocol, or be about to
+// send an upload, and neither may be taken for requests.
+pub fn handle_connection(edit connection: listener.Connection, tokens: config.Tokens) {
+  loop {
+    connection.mark_idle()  // A shutdown doesn't wait for a connection that is between requests.
+    line = connection.read_line(protocol.max_line_size)
+    request = protocol.parse_request(line) else return refuse(edit connection, :bad)
+    answer(edit connection, request, tokens) catch e {
+      match e {
+        Refusal(reason) => return refuse(edit connection, reason)
+        error.Error(failure) => {
+          Log.line("can't use the store: {failure}")
+          return refuse(edit connection, :down)
+        }
+        listener.EndReason(reason) => fail reason
+      }
+    }
+  }
+}
+
+fn answer(edit connection: listener.Connection, request: Request, tokens: config.Tokens) {
+  match request {
+    :publish(token, image) => {
+      check_token(connection, token, tokens)
+      receive_release(edit connection, image)
+    }
+  }
+}
+
+fn check_token(connection: listener.Connection, token: Str, tokens: config.Tokens) {
+  match auth_throttle.verify_token_text(connection.socket, token, tokens) {
+    :valid(_) => {}
+    :invalid => fail Refusal.denied
+    :try_later => fail Refusal.busy
+  }
+}
+
+fn receive_release(edit connection: listener.Connection, image: File) {
+  connection.send(Reply.ready.line())
+  publishing.publish(image, connection.read_exact(image.size))
+  connection.send(Reply.published(image.checksum).line())
+}
+
+fn refuse(edit connection: listener.Connection, reason: Refusal) {
+  connection.send(Reply.refused(reason).line())
+}
+
+pub fn send_goodbye(socket: net.Conn, reason: listener.EndReason) {
+  match reason {
+    :full => _ = Net.write(socket, Reply.refused(:busy).line())
+    :too_long => _ = Net.write(socket, Reply.refused(:bad).line())
+    :draining | :idle | :stopped(_) | :closed | :aborted => {}
+  }
+}
