@@ -1,4 +1,5 @@
 // The files that the server keeps, and how they're cut into blocks.
+import crc
 import ./checksums { Checksum }
 
 // As much as the largest flash chips in laptops hold.
@@ -16,4 +17,12 @@ pub fn describe(kind: Kind, contents: [u8]) -> File {
   require 1 <= contents.size <= max_size
 
   File { kind, checksum: checksums.of(contents), size: contents.size }
+}
+
+pub fn File.block_count(self) -> Size { @size.ceil_div(block_size) }
+
+// The check also covers the file's checksum and the block's number, so a sound block fails it in
+// another place or another file.
+pub fn block_check(file: Checksum, index: u32, block: [u8]) -> u32 {
+  crc.crc32(crc.crc32(crc.crc32(0, file), index.le_bytes()), block)
 }

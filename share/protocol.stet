@@ -4,26 +4,44 @@ import ./files { File, FileSize, Kind }
 
 pub const max_line_size = 1_024
 
-pub type Request = publish(token: Text, image: File)
+pub type Request =
+  | offer(image: Checksum)
+  | block(kind: Kind, file: Checksum, index: u32)
+  | publish(token: Text, image: File)
 
 pub table Refusal | explanation: Str {
   bad             | "the request wasn't understood"
   denied          | "the token is wrong"
   damaged         | "the upload doesn't match its checksum"
+  empty           | "nothing has been published"
+  missing         | "it no longer has that download"
   busy            | "it has too much to do, so try again later"
   down            | "it can't use its disk, so try again later"
 }
 
-pub type Reply = ready | published(Checksum) | refused(Refusal)
+// What a device should do next. `latest` is the image that it's to end up with.
+pub type Offer = current | download(file: File, latest: Checksum)
+
+pub type Reply =
+  | offer(Offer)
+  | block(size: Size, check: u32)  // The block's bytes follow the line.
+  | ready
+  | published(Checksum)
+  | refused(Refusal)
 
 pub fn Request.line(self) -> Text {
   match self {
+    :offer(image) => "OFFER {checksums.text(image)}\n"
+    :block(kind, file, index) => "BLOCK {kind.name} {checksums.text(file)} {index}\n"
     :publish(token, image) => "PUBLISH {token} {file_words(image)}\n"
   }
 }
 
 pub fn parse_request(line: [u8]) -> Request? {
   match (try line.utf8()).words().list() {
+    ["OFFER", image] => :offer(try checksums.parse(image))
+    ["BLOCK", kind, file, index] =>
+      :block(try Kind.from_name(kind), try checksums.parse(file), try parse_u32(index, 10))
     ["PUBLISH", token, checksum, size] => :publish(token, try parse_file(:image, checksum, size))
     else => none
   }
@@ -31,6 +49,10 @@ pub fn parse_request(line: [u8]) -> Request? {
 
 pub fn Reply.line(self) -> Text {
   match self {
+    :offer(:current) => "CURRENT\n"
+    :offer(:download(file, latest)) =>
+      "DOWNLOAD {file.kind.name} {file_words(file)} {checksums.text(latest)}\n"
+    :block(size, check) => "BLOCK {size} {check.hex(8)}\n"
     :ready => "READY\n"
     :published(checksum) => "PUBLISHED {checksums.text(checksum)}\n"
     :refused(reason) => "ERR {reason.name}\n"
@@ -45,4 +67,10 @@ fn parse_file(kind: Kind, checksum: Str, size: Str) -> File? {
     checksum: try checksums.parse(checksum),
     size: try FileSize.of(try size.parse_digits(10)),
   }
+}
+
+fn parse_u32(digits: Str, radix: Int) -> u32? {
+  require 2 <= radix <= 16
+
+  u32.of(try digits.parse_digits(radix))
 }

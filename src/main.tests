@@ -1,6 +1,8 @@
 // These tests run the real server on a simulated network, disk and clock, and speak its protocol.
-import server/scenarios { count_writes_containing, set_disk_fault, write_bytes }
+import random
+import server/scenarios { count_writes_containing, power_loss, start, set_disk_fault, write_bytes }
 import /share/checksums
+import /share/files
 
 with scenarios
 
@@ -24,6 +26,75 @@ fn publish_line(image: [u8], with_token: Str = token) -> Text {
 fn publish(connection: Str, image: [u8]) -> Text {
   reply = send(connection, publish_line(image))
   if reply == "READY" { send(connection, image) } else { reply }
+}
+
+fn noise(size: Size, seed: Int) -> List<u8> {
+  var rng = random.new(seed)
+  rng.bytes(size)
+}
+
+fn whole_offer(image: [u8]) -> Text { "DOWNLOAD image {sum(image)} {image.size} {sum(image)}" }
+
+fn fetch_block(connection: Str, kind: Str, file: Str, index: u32) -> List<u8> {
+  reply = write_bytes(connection, "BLOCK {kind} {file} {index}\n", 10s).bytes()
+  (header, some(block)) = reply.cut('\n') else panic("no reply")
+  check = files.block_check(checksums.parse(file) else panic("no checksum"), index, block)
+  expect header == "BLOCK {block.size} {check.hex(8)}"
+  copy block
+}
+
+// Fetches all the blocks of the download that a reply offers.
+fn fetch(connection: Str, offer: Str) -> List<u8> {
+  ["DOWNLOAD", kind, file, digits, _] = offer.words().list() else panic("not an offer: {offer}")
+  size = digits.to_int() else panic("no size")
+  var contents = List<u8>()
+  for index in 0..size.ceil_div(16_384) {
+    contents.append(fetch_block(connection, kind, file, u32(index)))
+  }
+
+  expect contents.size == size and sum(contents) == file
+  contents
+}
+
+test "a caller whose image is unknown gets the whole of the latest one" {
+  with_server(() => {
+    image = noise(each(1, 16_384, 16_385, 40_000), 1)
+    _ = publish("team", image)
+    offer = send("device", "OFFER {sum("unknown")}\n")
+    expect offer == whole_offer(image)
+    expect fetch("device", offer) == image
+    expect send("device", "OFFER {sum(image)}\n") == "CURRENT"
+  })
+}
+
+test "a block's check is the CRC-32 of the file's checksum, its number and its bytes" {
+  with_server(() => {
+    _ = publish("team", "abc")
+    expect send("device", "BLOCK image {sum("abc")} 0\n") == "BLOCK 3 e680ef91\nabc"
+  })
+}
+
+test "nothing is offered or sent that wasn't published" {
+  with_server(() => {
+    expect send("early", "OFFER {sum("unknown")}\n") == "ERR empty"
+    _ = publish("team", "abc")
+    expect send("past the end", "BLOCK image {sum("abc")} 1\n") == "ERR missing"
+    expect send("another file", "BLOCK image {sum("abd")} 0\n") == "ERR missing"
+  })
+}
+
+// This runs many times, with a crash, a power loss or a failing disk at each write in turn.
+test "whatever fails, an image is published whole or not at all, and a confirmed one is kept" {
+  with_server(() => {
+    (first, second) = (noise(100, 1), noise(17_000, 2))
+    _ = publish("setup", first)
+    reply = simulate(() => publish("team", second))
+    power_loss()
+    start([])
+
+    served = fetch("device", send("device", "OFFER {sum("unknown")}\n"))
+    expect served == second or (served == first and not reply.starts_with("PUBLISHED"))
+  })
 }
 
 test "the team publishes an image" {
@@ -61,6 +132,9 @@ test "a line that isn't a request closes the connection" {
     line = each(
       "HELLO",
       "",
+      "OFFER 1234",
+      "BLOCK image {sum("")} -1",
+      "BLOCK image {sum("")} 4294967296",
       "x".repeat(2_000),
       "PUBLISH {token} {sum("")} 0",
       "PUBLISH {token} {sum("")} 33554433",

@@ -9,5 +9,5 @@ import ./state { database }
 pub fn publish(image: File, contents: [u8]) {
   is_intact = cores.compute(() => files.describe(:image, contents) == image) else fail Refusal.busy
   if not is_intact { fail Refusal.damaged }
-  database.change(rules.no_caller(), (state, _) => state.add_file(image, contents))
+  database.change(rules.no_caller(), (state, _) => state.publish(image, contents))
 }

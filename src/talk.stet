@@ -4,9 +4,13 @@ import net
 import server/auth_throttle
 import server/config
 import server/listener
-import /share/files { File }
+import server/store
+import /share/checksums { Checksum }
+import /share/files { File, Kind }
 import /share/protocol { Refusal, Reply, Request }
+import ./offers
 import ./publishing
+import ./state { database }
 
 pub const options: listener.Options = listener.Options {
   shutdown_timeout: 10s,
@@ -35,11 +39,20 @@ pub fn handle_connection(edit connection: listener.Connection, tokens: config.To
 
 fn answer(edit connection: listener.Connection, request: Request, tokens: config.Tokens) {
   match request {
+    :offer(image) => connection.send(Reply.offer(offers.offer_for(image)).line())
+    :block(kind, file, index) => send_block(edit connection, kind, file, index)
     :publish(token, image) => {
       check_token(connection, token, tokens)
       receive_release(edit connection, image)
     }
   }
+}
+
+fn send_block(edit connection: listener.Connection, kind: Kind, file: Checksum, index: u32) {
+  block = store.read_state(database.state(), state => state.block(kind, file, index))
+    else fail Refusal.missing
+  header = Reply.block(block.size, files.block_check(file, index, block))
+  connection.send(concat([header.line(), block]))
 }
 
 fn check_token(connection: listener.Connection, token: Str, tokens: config.Tokens) {
