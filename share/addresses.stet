@@ -2,12 +2,18 @@
 // address. A relative one holds a signed distance from the field's end, as an x86 jump does.
 must not panic
 
-pub table FieldKind | width: Size | is_relative: Bool {
-  abs32             | 4           | false
-  abs64             | 8           | false
-  rel8              | 1           | true
-  rel16             | 2           | true
-  rel32             | 4           | true
+// A kind's mark stands for it in field tables and patches, so it can never change.
+pub table FieldKind | mark: u8 | width: Size | is_relative: Bool {
+  abs32             | 1        | 4           | false
+  abs64             | 2        | 8           | false
+  rel8              | 3        | 1           | true
+  rel16             | 4        | 2           | true
+  rel32             | 5        | 4           | true
+}
+
+pub fn kind_with_mark(mark: u8) -> FieldKind? {
+  if mark == 0 { return none }  // Most bytes begin no field.
+  FieldKind.all.first_where(kind => kind.mark == mark)
 }
 
 // This is wider than a real address, so that a jump past either end of memory stays exact.
