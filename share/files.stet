@@ -2,13 +2,18 @@
 import crc
 import ./checksums { Checksum }
 
-// As much as the largest flash chips in laptops hold.
+// As much as a large flash chip in a laptop holds. A map has the same limit.
 pub const max_size = 32 << 20
 pub const block_size = 16 << 10
 
 pub type FileSize = Int where 1 <= it <= max_size
 
-pub type Kind = image
+// A map has the names of the team's functions, so it's never sent to a caller.
+pub table Kind | is_public: Bool {
+  image        | true
+  map          | false
+  fields       | true
+}
 
 // A file's kind and checksum are its name, so a name always stands for the same bytes.
 pub data File { kind: Kind, checksum: Checksum, size: FileSize }
@@ -17,6 +22,10 @@ pub fn describe(kind: Kind, contents: [u8]) -> File {
   require 1 <= contents.size <= max_size
 
   File { kind, checksum: checksums.of(contents), size: contents.size }
+}
+
+pub fn File.matches(self, contents: [u8]) -> Bool {
+  contents.size == @size and checksums.of(contents) == @checksum
 }
 
 pub fn File.block_count(self) -> Size { @size.ceil_div(block_size) }

@@ -1,13 +1,14 @@
 // The lines that callers and the server send each other. README.md describes the protocol.
 import ./checksums { Checksum }
 import ./files { File, FileSize, Kind }
+import ./maps { MapError }
 
 pub const max_line_size = 1_024
 
 pub type Request =
   | offer(image: Checksum)
   | block(kind: Kind, file: Checksum, index: u32)
-  | publish(token: Text, image: File)
+  | publish(token: Text, image: File, map: File)
 
 pub table Refusal | explanation: Str {
   bad             | "the request wasn't understood"
@@ -27,13 +28,14 @@ pub type Reply =
   | block(size: Size, check: u32)  // The block's bytes follow the line.
   | ready
   | published(Checksum)
+  | bad_map(MapError)
   | refused(Refusal)
 
 pub fn Request.line(self) -> Text {
   match self {
     :offer(image) => "OFFER {checksums.text(image)}\n"
     :block(kind, file, index) => "BLOCK {kind.name} {checksums.text(file)} {index}\n"
-    :publish(token, image) => "PUBLISH {token} {file_words(image)}\n"
+    :publish(token, image, map) => "PUBLISH {token} {file_words(image)} {file_words(map)}\n"
   }
 }
 
@@ -42,7 +44,11 @@ pub fn parse_request(line: [u8]) -> Request? {
     ["OFFER", image] => :offer(try checksums.parse(image))
     ["BLOCK", kind, file, index] =>
       :block(try Kind.from_name(kind), try checksums.parse(file), try parse_u32(index, 10))
-    ["PUBLISH", token, checksum, size] => :publish(token, try parse_file(:image, checksum, size))
+    ["PUBLISH", token, image, image_size, map, map_size] => :publish(
+      token,
+      try parse_file(:image, image, image_size),
+      try parse_file(:map, map, map_size),
+    )
     else => none
   }
 }
@@ -55,6 +61,7 @@ pub fn Reply.line(self) -> Text {
     :block(size, check) => "BLOCK {size} {check.hex(8)}\n"
     :ready => "READY\n"
     :published(checksum) => "PUBLISHED {checksums.text(checksum)}\n"
+    :bad_map(mistake) => "ERR map {mistake.line} {mistake.problem.name}\n"
     :refused(reason) => "ERR {reason.name}\n"
   }
 }

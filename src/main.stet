@@ -10,12 +10,16 @@ import server/config
 import server/listener
 import server/saved_state
 import server/saved_state_disk
+import /share/files
 import ./state { database }
 import ./talk
 
 data Options is cli.Cli {
   listen: net.Address,  // where devices and the team connect
 }
+
+// A release is saved in one change, which has an image, a map and a field table.
+const store_options = saved_state.Options { max_change_bytes: 4 * files.max_size }
 
 fn run_listener(address: net.Address, tokens: config.Tokens) {
   has_listened = listener.serve(
@@ -33,7 +37,7 @@ fn main() {
   system.private_file_modes()  // so that this machine's other users can't read what it saves
   options = cli.read<Options>("server")
   tokens = config.tokens_from_env("TOKENS")
-  with saved_state.Store = saved_state_disk.open(database) {
+  with saved_state.Store = saved_state_disk.open(database, store_options) {
     database.upkeep().run(() => run_listener(options.listen, tokens))
   }
 }

@@ -19,13 +19,15 @@ fn send(connection: Str, request: [u8]) -> Text {
 
 fn sum(contents: [u8]) -> Text { checksums.text(checksums.of(contents)) }
 
-fn publish_line(image: [u8], with_token: Str = token) -> Text {
-  "PUBLISH {with_token} {sum(image)} {image.size}\n"
+const bare_map = "base 0\n"
+
+fn publish_line(image: [u8], map: [u8] = bare_map, with_token: Str = token) -> Text {
+  "PUBLISH {with_token} {sum(image)} {image.size} {sum(map)} {map.size}\n"
 }
 
-fn publish(connection: Str, image: [u8]) -> Text {
-  reply = send(connection, publish_line(image))
-  if reply == "READY" { send(connection, image) } else { reply }
+fn publish(connection: Str, image: [u8], map: [u8] = bare_map) -> Text {
+  reply = send(connection, publish_line(image, map))
+  if reply == "READY" { send(connection, concat([image, map])) } else { reply }
 }
 
 fn noise(size: Size, seed: Int) -> List<u8> {
@@ -106,7 +108,8 @@ test "the team publishes an image" {
 
 test "a wrong token can't publish" {
   with_server(() => {
-    reply = write_bytes("stranger", publish_line("forged", "guess") + "forged", 10s)
+    reply =
+      write_bytes("stranger", publish_line("forged", with_token: "guess") + "forged{bare_map}", 10s)
     expect reply.bytes() == "ERR denied\n" and reply.is_closed()
     expect count_writes_containing("forged") == 0
   })
@@ -115,8 +118,25 @@ test "a wrong token can't publish" {
 test "an upload that doesn't match its checksum is refused" {
   with_server(() => {
     expect send("team", publish_line("first image")) == "READY"
-    expect send("team", "first imagf") == "ERR damaged"
+    expect send("team", each("first imagfbase 0\n", "first imagebase 1\n")) == "ERR damaged"
     expect count_writes_containing("first imag") == 0
+  })
+}
+
+test "a map with a mistake publishes nothing" {
+  with_server(() => {
+    expect publish("team", "first image", "base 0\nabs32 8\n") == "ERR map 2 outside"
+    expect send("device", "OFFER {sum("unknown")}\n") == "ERR empty"
+  })
+}
+
+test "a caller can fetch a field table, but not a map" {
+  with_server(() => {
+    map = "base 0\nfunction secret_plan 0 11\nabs32 4\n"
+    _ = publish("team", "first image", map)
+    table: List<u8> = [0, 4 * 8 + 1]
+    expect fetch_block("device", "fields", sum(table), 0) == table
+    expect send("device", "BLOCK map {sum(map)} 0\n") == "ERR missing"
   })
 }
 
@@ -136,8 +156,9 @@ test "a line that isn't a request closes the connection" {
       "BLOCK image {sum("")} -1",
       "BLOCK image {sum("")} 4294967296",
       "x".repeat(2_000),
-      "PUBLISH {token} {sum("")} 0",
-      "PUBLISH {token} {sum("")} 33554433",
+      "PUBLISH {token} {sum("")} 0 {sum(bare_map)} 7",
+      "PUBLISH {token} {sum("")} 33554433 {sum(bare_map)} 7",
+      "PUBLISH {token} {sum("a")} 1 {sum("")} 33554433",
     )
     reply = write_bytes("stranger", "{line}\n{publish_line("image")}", 10s)
     expect reply.bytes() == "ERR bad\n" and reply.is_closed()

@@ -4,6 +4,6 @@ import /share/protocol { Offer, Refusal }
 import ./state { database }
 
 pub fn offer_for(image: Checksum) -> Offer {
-  latest = database.state().latest else fail Refusal.empty
+  latest = database.state().latest?.image else fail Refusal.empty
   if image == latest.checksum { :current } else { :download(latest, latest.checksum) }
 }

@@ -2,12 +2,23 @@
 import cores
 import server/rules
 import /share/files { File }
+import /share/maps
 import /share/protocol { Refusal }
-import ./state { database }
+import ./state { database, Release }
 
-// Returns once the image is safely on disk.
-pub fn publish(image: File, contents: [u8]) {
-  is_intact = cores.compute(() => files.describe(:image, contents) == image) else fail Refusal.busy
-  if not is_intact { fail Refusal.damaged }
-  database.change(rules.no_caller(), (state, _) => state.publish(image, contents))
+// Returns once the release is safely on disk.
+pub fn publish(image: File, image_bytes: [u8], map: File, map_bytes: [u8]) {
+  (fields, table) = cores.compute(() => {
+    if not image.matches(image_bytes) or not map.matches(map_bytes) { fail Refusal.damaged }
+    made = maps.parse(copy image_bytes, map_bytes).image.field_table()
+
+    // A field takes fewer bytes in the table than its line does in the map, so this fits.
+    (files.describe(:fields, made), made)
+  }) else fail Refusal.busy
+
+  release = Release { image, map, fields }
+  database.change(
+    rules.no_caller(),
+    (state, _) => state.publish(release, image_bytes, map_bytes, table),
+  )
 }

@@ -9,8 +9,12 @@ data Block { contents: List<u8> }
 // A file's kind and checksum, and the block's number.
 type BlockKey = (Text, Checksum, Int)
 
+// The team uploads an image and its map, and the server makes the field table from them.
+pub data Release { image: File, map: File, fields: File }
+
 pub type State {
-  pub readonly latest: File? = none,
+  pub readonly latest: Release? = none,
+  releases: store.Table<Checksum, Release> = store.Table(),  // by the checksum of the image
   blocks: store.Table<BlockKey, Block, store.OnDisk> = store.Table(),
 }
 
@@ -22,9 +26,13 @@ pub State is saved_state.Stored {
   fn rules(_before: State, _after: State, edit _tx: saved_state.Tx) {}
 }
 
-pub fn State.publish(edit self, image: File, contents: [u8]) {
-  @add_file(image, contents)
-  @latest = image
+// Publishing an image again makes it the latest, and replaces its map.
+pub fn State.publish(edit self, release: Release, image: [u8], map: [u8], fields: [u8]) {
+  @add_file(release.image, image)
+  @add_file(release.map, map)
+  @add_file(release.fields, fields)
+  @releases.put(release.image.checksum, release)
+  @latest = release
 }
 
 pub fn State.block(self, kind: Kind, file: Checksum, index: Int) -> List<u8>? {

@@ -7,6 +7,7 @@ import server/listener
 import server/store
 import /share/checksums { Checksum }
 import /share/files { File, Kind }
+import /share/maps { MapError }
 import /share/protocol { Refusal, Reply, Request }
 import ./offers
 import ./publishing
@@ -41,14 +42,15 @@ fn answer(edit connection: listener.Connection, request: Request, tokens: config
   match request {
     :offer(image) => connection.send(Reply.offer(offers.offer_for(image)).line())
     :block(kind, file, index) => send_block(edit connection, kind, file, index)
-    :publish(token, image) => {
+    :publish(token, image, map) => {
       check_token(connection, token, tokens)
-      receive_release(edit connection, image)
+      receive_release(edit connection, image, map)
     }
   }
 }
 
 fn send_block(edit connection: listener.Connection, kind: Kind, file: Checksum, index: u32) {
+  if not kind.is_public { fail Refusal.missing }
   block = store.read_state(database.state(), state => state.block(kind, file, index))
     else fail Refusal.missing
   header = Reply.block(block.size, files.block_check(file, index, block))
@@ -63,9 +65,14 @@ fn check_token(connection: listener.Connection, token: Str, tokens: config.Token
   }
 }
 
-fn receive_release(edit connection: listener.Connection, image: File) {
+fn receive_release(edit connection: listener.Connection, image: File, map: File) {
   connection.send(Reply.ready.line())
-  publishing.publish(image, connection.read_exact(image.size))
+  image_bytes = connection.read_exact(image.size)
+  map_bytes = connection.read_exact(map.size)
+  publishing.publish(image, image_bytes, map, map_bytes) catch MapError(mistake) {
+    return connection.send(Reply.bad_map(mistake).line())
+  }
+
   connection.send(Reply.published(image.checksum).line())
 }
 
