@@ -1,0 +1,128 @@
+// Makes and applies patches. A patch has varints for the new image's base and size, and then three
+// sections, each after a varint for its length: the movement table, the corrections to the
+// predicted bytes, and those to the predicted marks.
+must only panic explicitly
+
+import cursor
+import leb128
+import ./corrections
+import ./images { Image }
+import ./prediction { Move, Offset }
+
+// The moves have to be inside both images, in the order of the old one, and not overlap there. How
+// well they're chosen only changes the size of the patch.
+pub fn make(source: Image, wanted: Image, moves: [Move]) -> List<u8> {
+  // **Exactness.** The patch gives exactly the new image, however wrong the prediction was.
+  claim apply(source, result) == wanted
+
+  // The guess is made from the table as a device will read it.
+  table = movement_table(moves)
+  guess = predict(source, table, wanted.base, wanted.bytes.size)
+    else panic("the moves are out of order, or outside an image")
+
+  join(
+    wanted.base,
+    wanted.bytes.size,
+    table,
+    corrections.make(guess.bytes, wanted.bytes),
+    corrections.make(guess.marks, wanted.marks),
+  )
+}
+
+// Returns none if the patch is malformed. One for another image may give a wrong result instead, so
+// compare checksums.
+pub fn apply(source: Image, patch: [u8]) -> Image? {
+  claim never panics
+
+  parts = split(patch) catch _ { return none }
+  if not images.fits_in_memory(parts.base, parts.size) { return none }
+  guess = try predict(source, parts.table, parts.base, parts.size)
+  Image {
+    base: parts.base,
+    bytes: try corrections.apply(guess.bytes, parts.byte_corrections),
+    marks: try corrections.apply(guess.marks, parts.mark_corrections),
+  }
+}
+
+fn predict(source: Image, table: [u8], base: u64, size: Size) -> Image? {
+  require images.fits_in_memory(base, size)
+  claim if result is some(guess) { guess.base == base and guess.bytes.size == size }
+
+  prediction.predict(source, try read_moves(table, source.bytes.size, size), base, size)
+}
+
+// ## The movement table
+// Each move is three varints: the gap since the previous move in the old image, the same in the new
+// image, which may be negative and so is in zigzag form, and the size.
+
+fn movement_table(moves: [Move]) -> List<u8> {
+  var table = List<u8>(), previous = Move { from: 0, to: 0, size: 0 }
+  for move in moves {
+    gap = u64.of(move.from - (previous.from + previous.size))
+      else panic("the moves are out of order")
+    leb128.put(edit table, gap)
+    leb128.put_zigzag(edit table, move.to - (previous.to + previous.size))
+    leb128.put(edit table, u64(move.size))
+    previous = move
+  }
+
+  table
+}
+
+fn read_moves(table: [u8], old_size: Size, new_size: Size) -> List<Move>? {
+  claim if result is some(moves) { moves.all(move => move.fits(old_size, new_size)) }
+
+  var input = cursor.new(table), moves = List<Move>(), previous = Move { from: 0, to: 0, size: 0 }
+  while not input.is_at_end() {
+    (old_gap, new_gap, size) = (
+      input.varint_size(),
+      input.zigzag_varint(),
+      input.varint_size(),
+    ) catch _ {
+      return none
+    }
+
+    move = Move {
+      from: try Offset.of(previous.from + previous.size + old_gap),
+      to: try Offset.of(try new_gap.checked_add(previous.to + previous.size)),
+      size: try Offset.of(size),
+    }
+
+    if not move.fits(old_size, new_size) { return none }
+    moves.push(move)
+    previous = move
+  }
+
+  moves
+}
+
+// ## The parts of a patch
+
+data Parts { base: u64, size: Size, table: [u8], byte_corrections: [u8], mark_corrections: [u8] }
+
+fn join(
+  base: u64,
+  size: Size,
+  table: [u8],
+  byte_corrections: [u8],
+  mark_corrections: [u8],
+) -> List<u8> {
+  var patch = List<u8>()
+  leb128.put(edit patch, base)
+  leb128.put(edit patch, u64(size))
+  cursor.put_length_prefixed(edit patch, table)
+  cursor.put_length_prefixed(edit patch, byte_corrections)
+  cursor.put_length_prefixed(edit patch, mark_corrections)
+  patch
+}
+
+fn split(patch: [u8]) -> Parts {
+  var input = cursor.new(patch)
+  Parts {
+    base: input.varint(),
+    size: input.varint_size(),
+    table: input.length_prefixed(),
+    byte_corrections: input.length_prefixed(),
+    mark_corrections: input.length_prefixed(),
+  }
+}
