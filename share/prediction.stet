@@ -6,7 +6,8 @@ import ./addresses { Address }
 import ./files
 import ./images { Image }
 
-const erased_flash: u8 = 0xff
+// The guess for a byte that no move covers.
+pub const erased_flash: u8 = 0xff
 
 pub type Offset = Int where 0 <= it <= files.max_size
 

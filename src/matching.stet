@@ -1,0 +1,142 @@
+// Works out the movement table, which says where each part of the old image is in the new one. A
+// poor match only makes a patch larger.
+import /share/addresses
+import /share/images { Image }
+import /share/maps { Build, Function }
+import /share/prediction { Move }
+
+// One of the two images. Its fields are blanked, so that code looks the same wherever it's linked.
+type Side { bytes: List<u8>, is_matched: List<Bool> }
+
+// No byte on either side is in two moves.
+type Matcher { before: Side, after: Side, moves: List<Move> = [] }
+
+// Returns moves that are inside both images, in the order of the old one, and don't overlap.
+pub fn find_moves(before: Build, after: Build) -> List<Move> {
+  var matcher = Matcher { before: Side.of(before.image), after: Side.of(after.image) }
+  matcher.pair_functions(before.functions, after.functions, :name)
+  matcher.pair_functions(before.functions, after.functions, :body)
+  matcher.grow_moves()
+  matcher.joined_moves()
+}
+
+fn Side.of(image: Image) -> Side {
+  var bytes = copy image.bytes
+  for at, mark in image.marks {
+    if addresses.kind_with_mark(mark) is some(kind) { bytes[at..at + kind.width].fill(0) }
+  }
+
+  Side { bytes, is_matched: List.filled(image.bytes.size, false) }
+}
+
+fn Side.body(self, function: Function) -> [u8] {
+  @bytes[function.start..function.start + function.size]
+}
+
+fn Side.is_free(self, at: Int) -> Bool { 0 <= at < @bytes.size and not @is_matched[at] }
+
+fn Matcher.mark(edit self, move: Move) {
+  @before.is_matched[move.from..move.from + move.size].fill(true)
+  @after.is_matched[move.to..move.to + move.size].fill(true)
+}
+
+fn Matcher.add(edit self, move: Move) {
+  @mark(move)
+  @moves.push(move)
+}
+
+// ## Functions
+
+// A function that was renamed is recognized by its body.
+type Likeness = name | body
+
+fn Side.key(self, function: Function, likeness: Likeness) -> List<u8> {
+  match likeness {
+    :name => copy function.name.bytes
+    :body => copy @body(function)
+  }
+}
+
+// Where several functions are alike, as static ones with one name are, they're paired in order.
+fn Matcher.pair_functions(edit self, before: [Function], after: [Function], likeness: Likeness) {
+  var waiting = Map<List<u8>, List<Size>>()
+  for index, function in reverse before {
+    if not @before.is_free(function.start) { continue }
+    waiting.get_or_insert(@before.key(function, likeness), []).push(index)
+  }
+
+  for function in after {
+    if not @after.is_free(function.start) { continue }
+    edit alike = waiting.get(@after.key(function, likeness)) else continue
+    @match_ends(before[alike.pop() else continue], function)
+  }
+}
+
+// Matches what's unchanged at each end of a function. The first byte is matched even if it has
+// changed, so that calls follow the function.
+fn Matcher.match_ends(edit self, before: Function, after: Function) {
+  (old_body, new_body) = (@before.body(before), @after.body(after))
+  head = max(old_body.common_prefix(new_body).size, 1)
+  tail = old_body[head..].common_suffix(new_body[head..]).size
+
+  @add(Move { from: before.start, to: after.start, size: head })
+  if tail == 0 { return }
+  @add(Move {
+    from: before.start + before.size - tail,
+    to: after.start + after.size - tail,
+    size: tail,
+  })
+}
+
+// ## Padding and data
+
+fn Matcher.grow_moves(edit self) {
+  for index in 0..@moves.size {
+    move = @grown(@moves[index])
+    @mark(move)
+    @moves[index] = move
+  }
+}
+
+// Returns the move with the bytes on each side of it that are still free and are the same.
+fn Matcher.grown(self, move: Move) -> Move {
+  var back = 0, ahead: Int = move.size
+  while @can_match(move.from - back - 1, move.to - back - 1) { back += 1 }
+  while @can_match(move.from + ahead, move.to + ahead) { ahead += 1 }
+  Move { from: move.from - back, to: move.to - back, size: back + ahead }
+}
+
+fn Matcher.can_match(self, from: Int, to: Int) -> Bool {
+  @before.is_free(from) and @after.is_free(to) and @before.bytes[from] == @after.bytes[to]
+}
+
+// ## A short table
+
+// Neighbors that went the same distance become one move, so a run of functions takes one entry.
+fn Matcher.joined_moves(edit self) -> List<Move> {
+  @moves.sort_by_int(move => move.from)
+  var joined = List<Move>()
+  for move in @moves {
+    if joined.last() is some(last) and @should_join(last, move) {
+      joined[joined.size - 1] = Move { ..last, size: move.from + move.size - last.from }
+    } else {
+      joined.push(move)
+    }
+  }
+
+  joined
+}
+
+// Joining also moves what's between the two, which is unwelcome where that has been erased.
+fn Matcher.should_join(self, first: Move, second: Move) -> Bool {
+  if second.to - first.to != second.from - first.from { return false }
+
+  var benefit = 0
+  for step in first.size..second.from - first.from {
+    if not @after.is_free(first.to + step) { return false }
+    byte = @after.bytes[first.to + step]
+    benefit += Int(byte == @before.bytes[first.from + step]) - Int(byte == prediction.erased_flash)
+  }
+
+  benefit >= 0
+}

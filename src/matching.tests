@@ -1,0 +1,110 @@
+import /share/addresses { FieldKind }
+import /share/patches
+import /share/samples
+
+// Each function is a name and a body, and they're laid end to end.
+fn linked(functions: [(Str, Str)]) -> Build {
+  var image = "", map = "base 0\n"
+  for (name, body) in functions {
+    map.add("function {name} {image.size} {body.size}\n")
+    image.add(body)
+  }
+
+  maps.parse(copy image.bytes, map)
+}
+
+fn moves_between(before: Build, after: Build) -> List<(Int, Int, Int)> {
+  find_moves(before, after).map(move => (Int(move.from), Int(move.to), Int(move.size)))
+}
+
+fn sample_build(function_count: samples.FunctionCount, version: samples.Version) -> Build {
+  sample = samples.make(function_count, version)
+  maps.parse(sample.image, sample.map)
+}
+
+fn exact_patch(before: Build, after: Build) -> List<u8> {
+  patch = patches.make(before.image, after.image, find_moves(before, after))
+  expect patches.apply(before.image, patch) == after.image
+  patch
+}
+
+test "bytes added to one function shift all the later ones as one move" {
+  before = linked([("a", "abcd"), ("b", "efgh"), ("c", "ijkl"), ("d", "mnop")])
+  after = linked([("a", "abcd"), ("b", "efXYgh"), ("c", "ijkl"), ("d", "mnop")])
+  expect moves_between(before, after) == [(0, 0, 6), (6, 8, 10)]
+}
+
+test "functions are followed when they're reordered, renamed, added and removed" {
+  before = linked([("a", "abcd"), ("gone", "123"), ("b", "efgh")])
+  after = linked([("renamed", "efgh"), ("added", "45"), ("a", "abcd")])
+  expect moves_between(before, after) == [(0, 6, 4), (7, 0, 4)]
+}
+
+test "a function that's rewritten keeps its entry" {
+  expect moves_between(linked([("a", "abcd")]), linked([("added", "12"), ("a", "WXYZ")]))
+    == [(0, 2, 1)]
+}
+
+test "functions that share a name are paired in order" {
+  before = linked([("init", "abcd"), ("init", "efgh")])
+  after = linked([("init", "abXcd"), ("init", "efYgh")])
+  expect moves_between(before, after) == [(0, 0, 2), (2, 3, 4), (6, 8, 2)]
+}
+
+test "a changed constant is bridged, and an erased function isn't" {
+  before = linked([("a", "ab"), ("b", "cdef"), ("c", "gh")])
+  expect moves_between(before, linked([("a", "ab"), ("b", "cXef"), ("c", "gh")])) == [(0, 0, 8)]
+
+  erased = maps.parse(
+    concat(["ab", [0xff, 0xff, 0xff, 0xff], "gh"]),
+    "base 0\nfunction a 0 2\nfunction c 6 2",
+  )
+  expect moves_between(before, erased) == [(0, 0, 2), (6, 6, 2)]
+}
+
+test "prediction makes a patch a small part of what the same moves take without it" {
+  (before, after) = (sample_build(200, 1), sample_build(200, 2))
+  no_fields = (
+    Image { ..before.image, marks: List.filled(before.image.bytes.size, u8(0)) },
+    Image { ..after.image, marks: List.filled(after.image.bytes.size, u8(0)) },
+  )
+  ordinary = patches.make(no_fields.0, no_fields.1, find_moves(before, after))
+  expect 5 * exact_patch(before, after).size < ordinary.size
+}
+
+// With so few names and bytes, the two builds have much in common, in every arrangement.
+type Few = u8 where it < 3
+
+type Piece =
+  | function(name: Few, byte: Few, rest: List<Few>)
+  | run(byte: Few, size: u8)
+  | field(FieldKind, byte: u8)
+
+fn assembled(pieces: [Piece]) -> Build {
+  var image = List<u8>(), map = "base 0\n"
+  for piece in pieces {
+    match piece {
+      :function(name, byte, rest) => {
+        map.add("function f{name} {image.size} {1 + rest.size}\n")
+        image.push(byte)
+        for later in rest { image.push(later) }
+      }
+      :run(byte, size) => image.grow_by(size % 40, byte)
+      :field(kind, byte) => {
+        map.add("{kind.name} {image.size}\n")
+        image.push(byte)
+        image.grow_by(kind.width - 1, 0)
+      }
+    }
+  }
+
+  maps.parse(image, map)
+}
+
+test "any two builds give moves that make an exact patch" (
+  before: List<Piece>,
+  after: List<Piece>,
+) {
+  _ = exact_patch(assembled(before), assembled(after))
+  _ = exact_patch(assembled(before + after), assembled(after + before))
+}
