@@ -17,6 +17,7 @@ pub fn find_moves(before: Build, after: Build) -> List<Move> {
   matcher.pair_functions(before.functions, after.functions, :name)
   matcher.pair_functions(before.functions, after.functions, :body)
   matcher.grow_moves()
+  matcher.search()
   matcher.joined_moves()
 }
 
@@ -108,6 +109,50 @@ fn Matcher.grown(self, move: Move) -> Move {
 
 fn Matcher.can_match(self, from: Int, to: Int) -> Bool {
   @before.is_free(from) and @after.is_free(to) and @before.bytes[from] == @after.bytes[to]
+}
+
+// ## Whatever is left
+// That's the code between two edits to a function, functions that were both renamed and changed,
+// and data that has moved apart from its neighbors.
+
+// A shorter match would save little more than its move takes.
+const window = 16
+
+// Every free run of 23 bytes in the old image has a window that begins at a multiple of this.
+const stride = 8
+
+const multiplier: u64 = 0x9e37_79b9_7f4a_7c15
+
+// A hash table of where the old image's windows begin. A slot has the first with its hash.
+type Windows { starts: List<u32?> }
+
+fn Windows.of(side: Side) -> Windows {
+  var windows = Windows { starts: List.filled(2 * side.bytes.size / stride + 1, none) }
+  for from in 0..side.bytes.size - window + 1 by stride {
+    if not side.has_free_window(from) { continue }
+    slot = windows.slot(side.bytes, from)
+    if windows.starts[slot] is none { windows.starts[slot] = u32(from) }
+  }
+
+  windows
+}
+
+fn Windows.slot(self, bytes: [u8], at: Int) -> Int {
+  mixed = (bytes.load_le64(at) *% multiplier).rotate_left(32) ^ bytes.load_le64(at + 8)
+  Int((mixed *% multiplier).mul_high(u64(@starts.size)))
+}
+
+fn Side.has_free_window(self, at: Int) -> Bool { not @is_matched[at..at + window].has(true) }
+
+fn Matcher.search(edit self) {
+  windows = Windows.of(@before)
+  for to in 0..@after.bytes.size - window + 1 {
+    if not @after.is_free(to) { continue }
+    from = Int(windows.starts[windows.slot(@after.bytes, to)] else continue)
+    if every step in 0..window { @can_match(from + step, to + step) } {
+      @add(@grown(Move { from, to, size: window }))
+    }
+  }
 }
 
 // ## A short table

@@ -62,6 +62,30 @@ test "a changed constant is bridged, and an erased function isn't" {
   expect moves_between(before, erased) == [(0, 0, 2), (6, 6, 2)]
 }
 
+const middle = "the code between the two edits"
+
+test "the code between two edits to a function is found" {
+  before = linked([("a", "<<{middle}>>")])
+  after = linked([("a", "<<1{middle}23>>")])
+  expect moves_between(before, after) == [(0, 0, 2), (2, 3, 30), (32, 35, 2)]
+}
+
+test "a function that's both renamed and changed is found" {
+  before = linked([("a", "abcd"), ("b", "{middle}1")])
+  after = linked([("renamed", "{middle}23"), ("a", "abcd")])
+  expect moves_between(before, after) == [(0, 32, 4), (4, 0, 30)]
+}
+
+test "fields are predicted even if the maps list no functions" {
+  builds = [1, 2].map(version => {
+    sample = samples.make(200, version)
+    lines = sample.map.lines().filter(line => not line.starts_with("function"))
+    maps.parse(sample.image, lines.join("\n"))
+  })
+
+  expect exact_patch(builds[0], builds[1]).size < builds[1].image.bytes.size / 50
+}
+
 test "prediction makes a patch a small part of what the same moves take without it" {
   (before, after) = (sample_build(200, 1), sample_build(200, 2))
   no_fields = (
