@@ -13,6 +13,7 @@ pub table Kind | is_public: Bool {
   image        | true
   map          | false
   fields       | true
+  patch        | true
 }
 
 // A file's kind and checksum are its name, so a name always stands for the same bytes.

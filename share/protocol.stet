@@ -6,7 +6,7 @@ import ./maps { MapError }
 pub const max_line_size = 1_024
 
 pub type Request =
-  | offer(image: Checksum)
+  | offer(image: Checksum, fields: Checksum?)
   | block(kind: Kind, file: Checksum, index: u32)
   | publish(token: Text, image: File, map: File)
 
@@ -33,7 +33,8 @@ pub type Reply =
 
 pub fn Request.line(self) -> Text {
   match self {
-    :offer(image) => "OFFER {checksums.text(image)}\n"
+    :offer(image, none) => "OFFER {checksums.text(image)}\n"
+    :offer(image, some(fields)) => "OFFER {checksums.text(image)} {checksums.text(fields)}\n"
     :block(kind, file, index) => "BLOCK {kind.name} {checksums.text(file)} {index}\n"
     :publish(token, image, map) => "PUBLISH {token} {file_words(image)} {file_words(map)}\n"
   }
@@ -41,7 +42,8 @@ pub fn Request.line(self) -> Text {
 
 pub fn parse_request(line: [u8]) -> Request? {
   match (try line.utf8()).words().list() {
-    ["OFFER", image] => :offer(try checksums.parse(image))
+    ["OFFER", image] => :offer(try checksums.parse(image), none)
+    ["OFFER", image, fields] => :offer(try checksums.parse(image), try checksums.parse(fields))
     ["BLOCK", kind, file, index] =>
       :block(try Kind.from_name(kind), try checksums.parse(file), try parse_u32(index, 10))
     ["PUBLISH", token, image, image_size, map, map_size] => :publish(

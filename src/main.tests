@@ -1,8 +1,13 @@
 // These tests run the real server on a simulated network, disk and clock, and speak its protocol.
 import random
+import tasks
 import server/scenarios { count_writes_containing, power_loss, start, set_disk_fault, write_bytes }
 import /share/checksums
 import /share/files
+import /share/images { Image }
+import /share/maps
+import /share/patches
+import /share/samples { Sample }
 
 with scenarios
 
@@ -162,5 +167,123 @@ test "a line that isn't a request closes the connection" {
     )
     reply = write_bytes("stranger", "{line}\n{publish_line("image")}", 10s)
     expect reply.bytes() == "ERR bad\n" and reply.is_closed()
+  })
+}
+
+// ## Patches
+
+fn publish_version(version: samples.Version, connection: Str = "team") -> Image {
+  sample = samples.make(20, version)
+  expect publish(connection, sample.image, sample.map) == "PUBLISHED {sum(sample.image)}"
+  maps.parse(sample.image, sample.map).image
+}
+
+// Asks as a device that has this image and its field table.
+fn ask(connection: Str, image: Image) -> Text {
+  send(connection, "OFFER {sum(image.bytes)} {sum(image.field_table())}\n")
+}
+
+fn patched(connection: Str, image: Image, offer: Str) -> Image? {
+  expect offer.starts_with("DOWNLOAD patch ")
+  patches.apply(image, fetch(connection, offer))
+}
+
+test "a caller with any older image gets a patch straight to the latest" {
+  with_server(() => {
+    (first, second, third) = (publish_version(1), publish_version(2), publish_version(3))
+    for image in [first, second] {
+      offer = ask("device", image)
+      expect offer.ends_with(sum(third.bytes)) and patched("device", image, offer) == third
+    }
+  })
+}
+
+test "a caller whose field table is missing or wrong is offered that first" {
+  with_server(() => {
+    (first, _) = (publish_version(1), publish_version(2))
+    offer = send("device", "OFFER {sum(first.bytes)} {each("", sum("damaged"))}\n")
+    expect offer.starts_with("DOWNLOAD fields ") and fetch("device", offer) == first.field_table()
+  })
+}
+
+test "the whole image is offered when a patch would be larger" {
+  with_server(() => {
+    (first, second) = (noise(500, 1), noise(500, 2))
+    for image in [first, second] { _ = publish("team", image) }
+    expect ask("device", maps.parse(first, bare_map).image) == whole_offer(second)
+  })
+}
+
+test "the field table counts toward the size of a patch, for a caller that's missing it" {
+  with_server(() => {
+    first = noise(100, 1)
+    map = bare_map + List.filled_by(100, at => "rel8 {at}\n").join("")
+    second = first + noise(1, 2)
+    for image in [first, second] { _ = publish("team", image, map) }
+    expect send("device", "OFFER {sum(first)}\n") == whole_offer(second)
+    expect ask("device", maps.parse(first, map).image).starts_with("DOWNLOAD patch ")
+  })
+}
+
+test "publishing an old image again rolls devices back to it" {
+  with_server(() => {
+    (first, second) = (publish_version(1), publish_version(2))
+    expect patched("device", first, ask("device", first)) == second
+    _ = publish_version(1)
+    expect ask("device", first) == "CURRENT"
+    expect patched("device", second, ask("device", second)) == first
+  })
+}
+
+test "a patch is made again when a map is replaced" {
+  with_server(() => {
+    (first, second) = (publish_version(1), publish_version(2))
+    _ = ask("device", first)
+    _ = publish("team", second.bytes, bare_map)
+    expect patched("device", first, ask("device", first))
+      == maps.parse(second.bytes, bare_map).image
+  })
+}
+
+test "a patch keeps its name across a restart, so its download can go on" {
+  with_server(() => {
+    (first, second) = (publish_version(1), publish_version(2))
+    offer = ask("before", first)
+    power_loss()
+    start([])
+    expect patched("after", first, offer) == second
+    expect ask("after", first) == offer
+  })
+}
+
+test "the whole image is offered while there's no room to save a patch" {
+  with_server(() => {
+    (first, second) = (publish_version(1), publish_version(2))
+    set_disk_fault(:full)
+    expect ask("device", first) == whole_offer(second.bytes)
+    set_disk_fault(:ok)
+    expect patched("device", first, ask("device", first)) == second
+  })
+}
+
+test "devices that ask while the team publishes leave no stale patch behind" {
+  with_server(() => {
+    (first, second) = (publish_version(1), publish_version(2))
+    sample = samples.make(20, 3)
+    expect send("team", publish_line(sample.image, sample.map)) == "READY"
+    (offers, _) = simulate(
+      only: [],
+      () => tasks.all(
+        () => tasks.map_index(3, i => ask("device-{i}", first)),
+        () => send("team", concat([sample.image, sample.map])),
+      ),
+    )
+
+    for offer in offers {
+      expect offer.starts_with("DOWNLOAD patch ")
+      expect offer.ends_with(sum(second.bytes)) or offer.ends_with(sum(sample.image))
+    }
+
+    expect patched("later", first, ask("later", first))?.bytes == sample.image
   })
 }

@@ -12,9 +12,13 @@ type BlockKey = (Text, Checksum, Int)
 // The team uploads an image and its map, and the server makes the field table from them.
 pub data Release { image: File, map: File, fields: File }
 
+// How to get from an older release to the latest. There's no patch if the image is as small.
+pub data Comparison { patch: File? }
+
 pub type State {
   pub readonly latest: Release? = none,
-  releases: store.Table<Checksum, Release> = store.Table(),  // by the checksum of the image
+  releases: store.Table<Checksum, Release> = store.Table(),        // by the checksum of the image
+  comparisons: store.Table<Checksum, Comparison> = store.Table(),  // by that of the older image
   blocks: store.Table<BlockKey, Block, store.OnDisk> = store.Table(),
 }
 
@@ -28,11 +32,44 @@ pub State is saved_state.Stored {
 
 // Publishing an image again makes it the latest, and replaces its map.
 pub fn State.publish(edit self, release: Release, image: [u8], map: [u8], fields: [u8]) {
+  if @latest == release { return }
   @add_file(release.image, image)
   @add_file(release.map, map)
   @add_file(release.fields, fields)
   @releases.put(release.image.checksum, release)
   @latest = release
+  @comparisons.clear()
+}
+
+pub fn State.release(self, image: Checksum) -> Release? { @releases.get(image) }
+
+pub fn State.comparison(self, source: Release) -> Comparison? {
+  @comparisons.get(source.image.checksum)
+}
+
+// This is false if the comparison has been made, or the team has published since it was asked for.
+pub fn State.needs_comparison(self, source: Release, latest: Release) -> Bool {
+  @latest == latest and @release(source.image.checksum) == source and @comparison(source) is none
+}
+
+pub fn State.save_comparison(
+  edit self,
+  source: Release,
+  latest: Release,
+  patch: (File, List<u8>)?,
+) {
+  if not @needs_comparison(source, latest) { return }
+  if patch is some((file, contents)) { @add_file(file, contents) }
+  @comparisons.put(source.image.checksum, Comparison { patch: patch.map(((file, _)) => file) })
+}
+
+pub fn State.contents(self, file: File) -> List<u8> {
+  var contents = List<u8>()
+  for index in 0..file.block_count() {
+    contents.append(@block(file.kind, file.checksum, index) else panic("a file is saved whole"))
+  }
+
+  contents
 }
 
 pub fn State.block(self, kind: Kind, file: Checksum, index: Int) -> List<u8>? {

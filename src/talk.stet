@@ -40,7 +40,7 @@ pub fn handle_connection(edit connection: listener.Connection, tokens: config.To
 
 fn answer(edit connection: listener.Connection, request: Request, tokens: config.Tokens) {
   match request {
-    :offer(image) => connection.send(Reply.offer(offers.offer_for(image)).line())
+    :offer(image, fields) => connection.send(Reply.offer(offers.offer_for(image, fields)).line())
     :block(kind, file, index) => send_block(edit connection, kind, file, index)
     :publish(token, image, map) => {
       check_token(connection, token, tokens)
