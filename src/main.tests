@@ -245,6 +245,22 @@ test "a patch is made again when a map is replaced" {
   })
 }
 
+test "a patch is removed once there's a later release, and what's still needed isn't" {
+  with_server(() => {
+    (first, second) = (publish_version(1), publish_version(2))
+    patch = ask("device", first).words().get(2) else panic("no offer")
+    _ = publish_version(2)
+    expect not fetch_block("device", "patch", patch, 0).is_empty()
+
+    _ = publish_version(3)
+    expect send("late", "BLOCK patch {patch} 0\n") == "ERR missing"
+    for image in [first, second] {
+      expect fetch("device", whole_offer(image.bytes)) == image.bytes
+      expect fetch("device", send("device", "OFFER {sum(image.bytes)}\n")) == image.field_table()
+    }
+  })
+}
+
 test "a patch keeps its name across a restart, so its download can go on" {
   with_server(() => {
     (first, second) = (publish_version(1), publish_version(2))

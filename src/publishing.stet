@@ -21,4 +21,12 @@ pub fn publish(image: File, image_bytes: [u8], map: File, map_bytes: [u8]) {
     rules.no_caller(),
     (state, _) => state.publish(release, image_bytes, map_bytes, table),
   )
+
+  // The release is out even if this fails, and the next one will finish the job.
+  remove_unused_files() catch e { Log.line("can't remove old patches: {e}") }
+}
+
+// Each file takes a change of its own, so that no change is large.
+fn remove_unused_files() {
+  while database.change(rules.no_caller(), (state, _) => state.remove_unused_file()) {}
 }

@@ -19,6 +19,7 @@ pub type State {
   pub readonly latest: Release? = none,
   releases: store.Table<Checksum, Release> = store.Table(),        // by the checksum of the image
   comparisons: store.Table<Checksum, Comparison> = store.Table(),  // by that of the older image
+  files: store.Table<(Text, Checksum), File> = store.Table(),      // those that have blocks
   blocks: store.Table<BlockKey, Block, store.OnDisk> = store.Table(),
 }
 
@@ -27,7 +28,14 @@ pub State is store.Tables
 pub const database = saved_state.Database<State>.new()
 
 pub State is saved_state.Stored {
-  fn rules(_before: State, _after: State, edit _tx: saved_state.Tx) {}
+  // This runs after every change, and nothing is saved if a rule is broken.
+  fn rules(before: State, after: State, edit tx: saved_state.Tx) {
+    images_are_kept = after.blocks.all_changes(
+      before.blocks,
+      ((kind, _, _), old_block, _) => kind != Kind.image.name or old_block is none,
+    )
+    tx.guard_rule("a published image is never changed or removed", images_are_kept)
+  }
 }
 
 // Publishing an image again makes it the latest, and replaces its map.
@@ -76,7 +84,25 @@ pub fn State.block(self, kind: Kind, file: Checksum, index: Int) -> List<u8>? {
   @blocks.get((kind.name, file, index))?.contents
 }
 
+// Removes a patch to an earlier release, or a map or field table that was replaced. Returns false
+// if there's none left.
+pub fn State.remove_unused_file(edit self) -> Bool {
+  var used = Set<File>()
+  for release in @releases.all().values() {
+    used.extend([release.image, release.map, release.fields])
+  }
+
+  used.extend(@comparisons.all().values().filter_map(comparison => comparison.patch))
+
+  file = @files.all().values().first_where(file => not used.has(file)) else return false
+  @files.remove((file.kind.name, file.checksum))
+  for index in 0..file.block_count() { @blocks.remove((file.kind.name, file.checksum, index)) }
+  true
+}
+
 fn State.add_file(edit self, file: File, contents: [u8]) {
+  if @files.has((file.kind.name, file.checksum)) { return }
+  @files.insert((file.kind.name, file.checksum), file)
   for index, block in contents.chunks(files.block_size) {
     @blocks.put((file.kind.name, file.checksum, index), Block { contents: copy block })
   }

@@ -1,0 +1,50 @@
+import server/saved_state { fake_tx, run_rules }
+
+fn published(edit state: State, image: Str, map: Str) -> Release {
+  release = Release {
+    image: files.describe(:image, image),
+    map: files.describe(:map, map),
+    fields: files.describe(:fields, "one table for all"),
+  }
+
+  state.publish(release, image, map, "one table for all")
+  release
+}
+
+fn patch(contents: Str) -> (File, List<u8>) {
+  (files.describe(:patch, contents), copy contents.bytes)
+}
+
+test "a patch isn't saved if the team published while it was being made" {
+  var state = State {}
+  (first, second) = (published(edit state, "first", "map"), published(edit state, "second", "map"))
+  _ = published(edit state, each("first", "second", "third"), "another map")
+  state.save_comparison(first, second, patch("stale"))
+  expect state.comparison(first) is none
+}
+
+test "a replaced map is removed only once no release has it" {
+  var state = State {}
+  (first, _) = (published(edit state, "first", "map"), published(edit state, "second", "map"))
+  _ = published(edit state, "second", "another map")
+  expect not state.remove_unused_file()
+
+  _ = published(edit state, "first", "another map")
+  expect state.remove_unused_file() and not state.remove_unused_file()
+  expect state.block(:map, first.map.checksum, 0) is none
+  expect state.contents(first.fields) == "one table for all"
+}
+
+test "a change that rewrites or removes an image's block is refused" {
+  var before = State {}
+  key = ("image", published(edit before, "first", "map").image.checksum, 0)
+  var after = copy before, tx = fake_tx("", Clock.now())
+  if each(true, false) {
+    after.blocks.remove(key)
+  } else {
+    after.blocks.put(key, Block { contents: [0] })
+  }
+
+  run_rules(before, after, edit tx)
+  expect tx.broken_rule is not none
+}
