@@ -1,7 +1,7 @@
 // The lines that callers and the server send each other. README.md describes the protocol.
 import ./checksums { Checksum }
 import ./files { File, FileSize, Kind }
-import ./maps { MapError }
+import ./maps { MapError, Problem }
 
 pub const max_line_size = 1_024
 
@@ -25,7 +25,7 @@ pub type Offer = current | download(file: File, latest: Checksum)
 
 pub type Reply =
   | offer(Offer)
-  | block(size: Size, check: u32)  // The block's bytes follow the line.
+  | block(size: u32, check: u32)  // The block's bytes follow the line.
   | ready
   | published(Checksum)
   | bad_map(MapError)
@@ -65,6 +65,25 @@ pub fn Reply.line(self) -> Text {
     :published(checksum) => "PUBLISHED {checksums.text(checksum)}\n"
     :bad_map(mistake) => "ERR map {mistake.line} {mistake.problem.name}\n"
     :refused(reason) => "ERR {reason.name}\n"
+  }
+}
+
+pub fn parse_reply(line: [u8]) -> Reply? {
+  match (try line.utf8()).words().list() {
+    ["CURRENT"] => :offer(:current)
+    ["DOWNLOAD", kind, checksum, size, latest] => {
+      file = try parse_file(try Kind.from_name(kind), checksum, size)
+      :offer(:download(file, try checksums.parse(latest)))
+    }
+    ["BLOCK", size, check] => :block(try parse_u32(size, 10), try parse_u32(check, 16))
+    ["READY"] => :ready
+    ["PUBLISHED", checksum] => :published(try checksums.parse(checksum))
+    ["ERR", "map", number, problem] => :bad_map(MapError {
+      line: try parse_u32(number, 10),
+      problem: try Problem.from_name(problem),
+    })
+    ["ERR", reason] => :refused(try Refusal.from_name(reason))
+    else => none
   }
 }
 

@@ -53,7 +53,7 @@ fn send_block(edit connection: listener.Connection, kind: Kind, file: Checksum, 
   if not kind.is_public { fail Refusal.missing }
   block = store.read_state(database.state(), state => state.block(kind, file, index))
     else fail Refusal.missing
-  header = Reply.block(block.size, files.block_check(file, index, block))
+  header = Reply.block(u32(block.size), files.block_check(file, index, block))
   connection.send(concat([header.line(), block]))
 }
 
