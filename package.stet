@@ -9,3 +9,7 @@ limits src/main.stet
 limits src/team/main.stet
   may connect to $--server
   may edit args
+
+limits src/device/main.stet
+  may connect to $--server
+  may edit $1

@@ -38,6 +38,10 @@ pub fn Client.read_reply(edit self) -> Reply {
   reply
 }
 
+pub fn Client.read_bytes(edit self, size: u32) -> List<u8> {
+  @connection.read_exact(size) catch reason { fail lost(reason) }
+}
+
 pub fn unexpected_reply() -> error.Error { error.other("the server's reply makes no sense") }
 
 fn lost(reason: listener.EndReason) -> error.Error {

@@ -1,6 +1,8 @@
 // These tests run the server and its callers together, each on a simulated machine.
+import tasks
 import server/scenarios { CommandResult, host }
 import /share/checksums
+import ./device/main as device
 import ./main as server
 import ./team/main as team
 
@@ -12,7 +14,7 @@ fn with_programs(scene: fn()) {
   scenarios.run(
     server.main,
     settings: ["--listen", "0.0.0.0:8090", "TOKENS=team:{token}"],
-    other_programs: _ => team.main(),
+    other_programs: name => if name == "team" { team.main() } else { device.main() },
     scene,
   )
 }
@@ -54,5 +56,99 @@ test "the team is told why an image wasn't published" {
     host("desk").write_file("image", image)
     host("desk").write_file("map", map)
     expect publish(with_token) == CommandResult { exit_code: 1, stderr: "error: {message}\n" }
+  })
+}
+
+// ## Devices
+
+fn update(machine: Str = "laptop") -> CommandResult {
+  host(machine).run_command("flash --server server:8090", program: "device")
+}
+
+// Updates the device, and returns the kinds of file that it downloaded.
+fn downloads(machine: Str = "laptop") -> List<Text> {
+  result = update(machine)
+  expect result.exit_code == 0 and result.stderr == ""
+  result.stdout.lines().filter_map(line => Text((try line.strip_prefix("downloaded ")).cut(':').0))
+}
+
+fn slot(name: Str, machine: Str = "laptop") -> List<u8>? {
+  host(machine).read_file_bytes("flash/{name}.bin")
+}
+
+// The image that the device would start from.
+fn running(machine: Str = "laptop") -> List<u8>? {
+  slot((host(machine).read_file("flash/active") else "a").trim(), machine)
+}
+
+test "a blank device gets a whole image, then a field table and a patch, and then just patches" {
+  with_programs(() => {
+    first = release(1)
+    expect downloads() == ["image"] and running() == first
+    expect update() == CommandResult { exit_code: 0, stdout: "up to date\n" }
+
+    second = release(2)
+    expect downloads() == ["fields", "patch"] and running() == second
+    expect slot("b") == first
+
+    (_, fourth) = (release(3), release(4))
+    expect downloads() == ["patch"] and running() == fourth
+    expect slot("a") == second
+  })
+}
+
+test "a device that was flashed at the factory is patched" {
+  with_programs(() => {
+    host("laptop").write_file("flash/a.bin", release(1))
+    second = release(2)
+    expect downloads() == ["fields", "patch"] and running() == second
+  })
+}
+
+test "a device with a damaged image gets a whole one, and one with a damaged table a new table" {
+  with_programs(() => {
+    first = release(1)
+    host("image").write_file("flash/a.bin", first[1..])
+    host("table").write_file("flash/a.bin", first)
+    host("table").write_file("flash/a.fields", "damaged")
+    second = release(2)
+    expect downloads("image") == ["image"] and running("image") == second
+    expect downloads("table") == ["fields", "patch"] and running("table") == second
+  })
+}
+
+test "a device that can't tell which slot is active writes neither" {
+  with_programs(() => {
+    _ = release(1)
+    host("laptop").write_file("flash/active", "c")
+    expect update().exit_code == 1 and slot("a") is none and slot("b") is none
+  })
+}
+
+test "two updates at once on one device leave its old image in the spare slot" {
+  with_programs(() => {
+    first = release(1)
+    host("laptop").write_file("flash/a.bin", first)
+    second = release(2)
+    fetched = simulate(only: [], () => tasks.map_index(2, _ => downloads().join(" ")))
+    expect fetched.sorted() == ["", "fields patch"]
+    expect running() == second and slot("a") == first
+  })
+}
+
+// This runs many times, with a crash, a power loss, a failing disk or a lost connection at each
+// step.
+test "whatever fails, the device has its old image or the new one, and a retry finishes the job" {
+  with_programs(() => {
+    first = release(1, function_count: 8)
+    host("laptop").write_file("flash/a.bin", first)
+    second = release(2, function_count: 8)
+    result = simulate(() => update())
+    host("laptop").power_loss()
+
+    expect slot("a") == first
+    expect running() == second or (running() == first and result.exit_code != 0)
+    host("laptop").start()
+    expect update().exit_code == 0 and running() == second
   })
 }

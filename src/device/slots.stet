@@ -1,0 +1,65 @@
+// A device's flash, as a folder. a.bin and b.bin are its slots, and `active` names the one that it
+// starts from. Beside each slot is the image's field table, which is only a cache: the server sends
+// it again if it's missing or wrong.
+import error
+import io
+import /share/checksums { Checksum }
+
+pub type Slot = a | b
+
+pub fn Slot.other(self) -> Slot {
+  if self is :a { :b } else { :a }
+}
+
+// Only one update at a time can have the folder open.
+pub unique type Flash { folder: Path, _lock: io.Lock, pub readonly active: Slot }
+
+pub fn open(folder: Path) -> Flash {
+  io.make_folders(folder)
+  lock = io.lock("{folder}/", wait: 1m)
+  Flash { folder, _lock: lock, active: read_active(folder) }
+}
+
+// A device that has never been updated starts from slot a.
+fn read_active(folder: Path) -> Slot {
+  name = io.read_text("{folder}/active") catch io.Error { reason: :missing, .. } { return :a }
+  Slot.from_name(name.trim()) else fail error.other("the file `active` doesn't name a slot")
+}
+
+// A blank slot is empty.
+pub fn Flash.image(self, slot: Slot) -> List<u8> {
+  io.read("{@folder}/{slot.name}.bin") catch io.Error { reason: :missing, .. } { [] }
+}
+
+pub fn Flash.field_table(self) -> List<u8>? {
+  io.read("{@folder}/{@active.name}.fields") catch io.Error { reason: :missing, .. } { none }
+}
+
+pub fn Flash.save_field_table(self, slot: Slot, table: [u8]) {
+  io.save("{@folder}/{slot.name}.fields", table)
+}
+
+// Builds the image in the spare slot, and switches to that slot if it reads back as `expected`.
+pub fn Flash.install(self, image: [u8], table: [u8]?, expected: Checksum) {
+  // **A good image to start from.** The active slot isn't written, and the spare one only takes
+  // over once it has been found to hold the expected image.
+  claim before Flash.write_image(_, slot, _) { slot != @active and not Flash.holds called }
+  claim before Flash.activate(_, chosen) {
+    Flash.holds(slot: chosen, checksum: expected) returned true
+  }
+
+  spare = @active.other()
+  @write_image(spare, image)
+  if not @holds(spare, expected) { fail error.other("the new image has the wrong checksum") }
+  if table is some(fields) { @save_field_table(spare, fields) }
+  @activate(spare)
+}
+
+fn Flash.write_image(self, slot: Slot, image: [u8]) { io.save("{@folder}/{slot.name}.bin", image) }
+
+fn Flash.holds(self, slot: Slot, checksum: Checksum) -> Bool {
+  checksums.of(@image(slot)) == checksum
+}
+
+// This is the one step at which an update takes effect, and a power cut can't leave it half done.
+fn Flash.activate(self, slot: Slot) { io.save("{@folder}/active", "{slot.name}\n") }
