@@ -31,6 +31,13 @@ pub fn File.matches(self, contents: [u8]) -> Bool {
 
 pub fn File.block_count(self) -> Size { @size.ceil_div(block_size) }
 
+// The last block has what's left.
+pub fn File.size_of_block(self, index: u32) -> Size {
+  require index < @block_count()
+
+  min(block_size, @size - Int(index) * block_size)
+}
+
 // The check also covers the file's checksum and the block's number, so a sound block fails it in
 // another place or another file.
 pub fn block_check(file: Checksum, index: u32, block: [u8]) -> u32 {

@@ -1,12 +1,13 @@
 // Brings a device's firmware up to date.
 import cli
 import error
+import io
 import settings
 import /share/checksums { Checksum }
 import /share/client { Client }
 import /share/images
 import /share/patches
-import ./download
+import ./download { Download }
 import ./slots { Flash }
 
 // Nothing writes an image or switches slots but Flash.install, whose claims say when it may.
@@ -24,22 +25,18 @@ Options is cli.Cli { flash as "FLASH" }
 fn update(flash: Flash, edit server: Client) {
   image = flash.image(flash.active)
   checksum = checksums.of(image)
-
-  // After a field table, the device asks again.
   loop {
     table = flash.field_table()
     :offer(offer) = server.ask(:offer(checksum, table.map(fields => checksums.of(fields))))
       else fail client.unexpected_reply()
     :download(file, latest) = offer else return Console.print("up to date")
 
-    contents = download.fetch(edit server, file)
-    Console.print("downloaded {file.kind.name}: {file.size} bytes")
+    Download { contents, kept } = download.fetch(edit server, file, flash.journal_path())
+    resumed = if kept > 0 { ", of which {kept} were kept from an earlier try" } else { "" }
+    Console.print("downloaded {file.kind.name}: {file.size} bytes{resumed}")
 
     match file.kind {
-      :fields => {
-        flash.save_field_table(flash.active, contents)
-        continue
-      }
+      :fields => flash.save_field_table(flash.active, contents)
       :image => flash.install(contents, none, latest)
       :patch => {
         built = patched(image, table, contents) else fail error.other("the patch doesn't apply")
@@ -48,9 +45,13 @@ fn update(flash: Flash, edit server: Client) {
       :map => fail client.unexpected_reply()
     }
 
-    return Console.print(
-      "slot {flash.active.other().name} is now active, with {checksums.text(latest)}"
-    )
+    io.remove(flash.journal_path())
+
+    // After a field table, the device asks again for the patch.
+    if file.kind is not :fields {
+      spare = flash.active.other()
+      return Console.print("slot {spare.name} is now active, with {checksums.text(latest)}")
+    }
   }
 }
 

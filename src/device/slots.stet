@@ -26,6 +26,9 @@ fn read_active(folder: Path) -> Slot {
   Slot.from_name(name.trim()) else fail error.other("the file `active` doesn't name a slot")
 }
 
+// Where the blocks of an unfinished download are kept.
+pub fn Flash.journal_path(self) -> Path { "{@folder}/download" }
+
 // A blank slot is empty.
 pub fn Flash.image(self, slot: Slot) -> List<u8> {
   io.read("{@folder}/{slot.name}.bin") catch io.Error { reason: :missing, .. } { [] }

@@ -1,0 +1,170 @@
+// These tests run the real device, and play a server whose link is bad or that misbehaves.
+import random
+import tasks
+import server/scenarios {
+  CommandResult, close, listen_at, read_file, read_file_bytes, run_command, write_bytes, write_file,
+}
+import /share/files
+
+with scenarios
+
+const old_image = "the old image"
+
+fn with_device(scene: fn()) {
+  scenarios.run(main, autostart: false, files: [("flash/a.bin", old_image)], () => {
+    listen_at("server", 9000)
+    scene()
+  })
+}
+
+// Runs the device while `serve` plays the server, which then hangs up.
+fn update_from(serve: fn()) -> CommandResult {
+  (result, _) = tasks.all(
+    () => run_command("flash --server 127.0.0.1:9000"),
+    () => {
+      expect reply("") == "OFFER {sum(old_image)}\n"
+      serve()
+      close("server")
+    },
+  )
+
+  result
+}
+
+// Sends bytes to the device, and returns what it asks for next.
+fn reply(bytes: [u8]) -> Text { write_bytes("server", bytes, 1s).bytes().utf8_lossy() }
+
+fn sum(contents: [u8]) -> Text { checksums.text(checksums.of(contents)) }
+
+// This has three blocks.
+fn new_image(seed: Int = 1) -> List<u8> {
+  var rng = random.new(seed)
+  rng.bytes(2 * 16_384 + 100)
+}
+
+fn offer(image: [u8]) -> Text { "DOWNLOAD image {sum(image)} {image.size} {sum(image)}\n" }
+
+fn requests(image: [u8], indexes: [u32]) -> Text {
+  indexes.map(index => "BLOCK image {sum(image)} {index}\n").join("")
+}
+
+fn checked(file: [u8], index: u32, bytes: [u8]) -> List<u8> {
+  concat([
+    "BLOCK {bytes.size} {files.block_check(checksums.of(file), index, bytes).hex(8)}\n",
+    bytes,
+  ])
+}
+
+fn block(file: [u8], index: u32) -> List<u8> {
+  checked(file, index, file.chunk_up_to(index, 16_384))
+}
+
+fn damaged(take bytes: List<u8>) -> List<u8> {
+  bytes[100] ^= 1
+  bytes
+}
+
+fn is_installed(image: [u8]) -> Bool {
+  read_file("flash/active") == "b\n" and read_file_bytes("flash/b.bin") == image
+}
+
+fn is_unchanged() -> Bool {
+  read_file("flash/active") is none and read_file("flash/a.bin") == old_image
+}
+
+// The connection is lost in the middle of the last block.
+fn interrupt(image: [u8]) {
+  result = update_from(() => {
+    expect reply(offer(image)) == requests(image, [0, 1, 2])
+    _ = reply(block(image, 0) + block(image, 1) + block(image, 2)[..50])
+  })
+
+  expect result.exit_code == 1 and is_unchanged()
+}
+
+test "a download that's cut off goes on from the blocks that arrived" {
+  with_device(() => {
+    image = new_image()
+    interrupt(image)
+    result = update_from(() => {
+      expect reply(offer(image)) == requests(image, [2])
+      _ = reply(block(image, 2))
+    })
+
+    expect result.stdout.contains("32868 bytes, of which 32768 were kept from an earlier try")
+    expect is_installed(image) and read_file_bytes("flash/download") is none
+  })
+}
+
+test "a block that was damaged on the device's disk is fetched again" {
+  with_device(() => {
+    image = new_image()
+    interrupt(image)
+    write_file(
+      "flash/download",
+      damaged(read_file_bytes("flash/download") else panic("no journal")),
+    )
+    _ = update_from(() => {
+      expect reply(offer(image)) == requests(image, [0, 2])
+      _ = reply(block(image, 0) + block(image, 2))
+    })
+
+    expect is_installed(image)
+  })
+}
+
+test "blocks that are left from another download aren't used" {
+  with_device(() => {
+    interrupt(new_image(1))
+    interrupt(new_image(2))  // This expects all three blocks to be asked for.
+  })
+}
+
+test "a block that's damaged on its way, or is in the wrong place, is asked for again" {
+  with_device(() => {
+    image = new_image()
+    wrong = if each(true, false) { damaged(block(image, 1)) } else { block(image, 0) }
+    _ = update_from(() => {
+      _ = reply(offer(image))
+      expect reply(block(image, 0) + wrong + block(image, 2)) == requests(image, [1])
+      _ = reply(block(image, 1))
+    })
+
+    expect is_installed(image)
+  })
+}
+
+test "the device gives up on a block that's always damaged" {
+  with_device(() => {
+    image = new_image()[..200]
+    result = update_from(() => {
+      _ = reply(offer(image))
+      for _ in 0..3 { _ = reply(damaged(block(image, 0))) }
+    })
+
+    expect result.stderr == "error: a block arrived damaged 3 times\n" and is_unchanged()
+  })
+}
+
+test "a wrong block that passes its check is neither installed nor kept" {
+  with_device(() => {
+    result = update_from(() => {
+      _ = reply(offer("right"))
+      _ = reply(checked("right", 0, "wrong"))
+    })
+
+    expect result.stderr == "error: the download has the wrong checksum\n"
+    expect is_unchanged() and read_file_bytes("flash/download") is none
+  })
+}
+
+test "the device doesn't switch to an image that isn't the one it was promised" {
+  with_device(() => {
+    result = update_from(() => {
+      _ = reply("DOWNLOAD image {sum("other")} 5 {sum("promised")}\n")
+      _ = reply(block("other", 0))
+    })
+
+    expect result.stderr == "error: the new image has the wrong checksum\n" and is_unchanged()
+  })
+}
