@@ -1,0 +1,87 @@
+#!/bin/bash
+# Runs the built server, the team's tool and many devices over real sockets.
+# The test runner sets PROGRAM, BIN and PORT.
+set -e
+trap 'kill "$pid" 2> /dev/null || true' EXIT
+
+export TOKEN=0123456789abcdef0123
+server="127.0.0.1:$PORT"
+
+fail() { echo "$1"; exit 1; }
+
+start_server() {
+  TOKENS="team:$TOKEN" "$PROGRAM" --listen "$server" &
+  pid=$!
+  for _ in $(seq 300); do
+    (exec 3<> "/dev/tcp/127.0.0.1/$PORT") 2> /dev/null && return
+    sleep 0.1
+  done
+  fail "the server didn't start"
+}
+
+publish() { "$BIN/team" publish "$1.bin" "$1.map" --server "$server"; }
+
+# Updates the device $1, which has to download the kinds of file in $2 and end up with $3.bin.
+update() {
+  "$BIN/device" "$1" --server "$server" > "$1.log"
+  kinds=$(sed -n 's/^downloaded \([a-z]*\):.*/\1/p' "$1.log" | paste -sd ' ')
+  [ "$kinds" = "$2" ] || fail "$1 downloaded '$kinds', and not '$2'"
+  cmp "$1/$(cat "$1/active").bin" "$3.bin"
+}
+
+# Fails unless the last patch for the device $1 had fewer than $2 bytes.
+expect_patch_under() {
+  size=$(sed -n 's/^downloaded patch: \([0-9]*\) .*/\1/p' "$1.log")
+  [ "$size" -lt "$2" ] || fail "the patch for $1 has $size bytes"
+}
+
+for n in 1 2 3; do "$BIN/team" sample "v$n.bin" "v$n.map" --release "$n"; done
+
+start_server
+publish v1
+update laptop image v1
+publish v2
+
+echo "A confirmed release outlasts a kill."
+kill -9 "$pid"
+wait "$pid" 2> /dev/null || true
+start_server
+update laptop "fields patch" v2
+expect_patch_under laptop 1000
+
+echo "Fifty devices update at once."
+publish v3
+updates=()
+for n in $(seq 50); do
+  cp -r laptop "fleet$n"
+  update "fleet$n" patch v3 &
+  updates+=($!)
+done
+for each in "${updates[@]}"; do wait "$each"; done
+
+echo "The largest samples are padded with erased flash to 32 MiB, and their maps with blank lines."
+limit=$((32 << 20))
+pad() { tr '\0' "$2" < /dev/zero | head -c $((limit - $(wc -c < "$1"))) >> "$1"; }
+for n in 1 2; do
+  "$BIN/team" sample "large$n.bin" "large$n.map" --functions 100000 --release "$n"
+  pad "large$n.bin" '\377'
+  pad "large$n.map" '\n'
+done
+publish large1
+update workstation image large1
+publish large2
+update workstation "fields patch" large2
+expect_patch_under workstation 1000
+
+echo "An image that has nothing in common with the last is sent whole."
+head -c "$limit" /dev/urandom > noise.bin
+cp large2.map noise.map
+publish noise
+update workstation image noise
+
+echo "One more byte is refused."
+echo >> noise.bin
+if publish noise; then fail "an image over the limit was published"; fi
+
+kill "$pid"
+wait "$pid" || fail "the server didn't exit cleanly on SIGTERM"
