@@ -1,6 +1,7 @@
 // Decides what a device should download. A patch is made when the first device needs it, and saved
 // for the others.
 import cores
+import tasks
 import server/rules
 import server/slots
 import server/store
@@ -50,25 +51,27 @@ fn next_download(image: File, patch: File?, missing: File?) -> File {
   }
 }
 
-// Comparing takes many times an image's size in memory, so callers take turns. Returns false if the
-// patch couldn't be saved, which needn't keep a device from updating.
+// Comparing takes many times an image's size in memory, so callers take turns. Returns false if it
+// ran out of memory or the store failed, which needn't keep a device from getting the whole image.
 fn compare_in_turn(source: Release, latest: Release) -> Bool {
   slots.run_when_free("comparing", () => 1, max_wait_for_patch, () => {
-    state = database.state()
-    if not state.needs_comparison(source, latest) { return true }
-
-    (before, after) = (load(state, source), load(state, latest))
-    patch = cores.compute(() => make_patch(before.build(), after.build())) else fail Refusal.busy
-    database.change(
-      rules.no_caller(),
-      (draft, _) => draft.save_comparison(source, latest, patch),
-    ) catch e {
-      Log.line("can't save a patch, so the whole image is offered: {e}")
+    tasks.isolated(() => compare(source, latest)) catch e {
+      if e is Refusal(reason) { fail reason }
+      Log.line("can't make a patch, so the whole image is offered: {e}")
       return false
     }
 
     true
   }) else fail Refusal.busy
+}
+
+fn compare(source: Release, latest: Release) {
+  state = database.state()
+  if not state.needs_comparison(source, latest) { return }
+
+  (before, after) = (load(state, source), load(state, latest))
+  patch = cores.compute(() => make_patch(before.build(), after.build())) else fail Refusal.busy
+  database.change(rules.no_caller(), (draft, _) => draft.save_comparison(source, latest, patch))
 }
 
 data Upload { image: List<u8>, map: List<u8> }

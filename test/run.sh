@@ -19,6 +19,11 @@ start_server() {
   fail "the server didn't start"
 }
 
+stop_server() {
+  kill "$pid"
+  wait "$pid" || fail "the server didn't exit cleanly on SIGTERM"
+}
+
 publish() { "$BIN/team" publish "$1.bin" "$1.map" --server "$server"; }
 
 # Updates the device $1, which has to download the kinds of file in $2 and end up with $3.bin.
@@ -70,6 +75,14 @@ done
 publish large1
 update workstation image large1
 publish large2
+
+echo "A server that's too short of memory to make the patch sends the whole image."
+stop_server
+STET_MEMORY=250M start_server
+cp -r workstation unlucky
+update unlucky image large2
+stop_server
+start_server
 update workstation "fields patch" large2
 expect_patch_under workstation 1000
 
@@ -83,5 +96,4 @@ echo "One more byte is refused."
 echo >> noise.bin
 if publish noise; then fail "an image over the limit was published"; fi
 
-kill "$pid"
-wait "$pid" || fail "the server didn't exit cleanly on SIGTERM"
+stop_server
