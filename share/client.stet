@@ -45,5 +45,10 @@ pub fn Client.read_bytes(edit self, size: u32) -> List<u8> {
 pub fn unexpected_reply() -> error.Error { error.other("the server's reply makes no sense") }
 
 fn lost(reason: listener.EndReason) -> error.Error {
-  error.other("the connection to the server was lost: {reason}")
+  match reason {
+    :idle => error.other("the server didn't answer in time, so try again")
+    :too_long => unexpected_reply()
+    :closed | :aborted | :full | :draining | :stopped(_) =>
+      error.other("the connection was lost, so try again")
+  }
 }

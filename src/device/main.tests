@@ -2,7 +2,8 @@
 import random
 import tasks
 import server/scenarios {
-  CommandResult, close, listen_at, read_file, read_file_bytes, run_command, write_bytes, write_file,
+  CommandResult, close, listen_at, read_file, read_file_bytes, run_command, write_bytes, wait,
+  write_file,
 }
 import /share/files
 
@@ -79,7 +80,8 @@ fn interrupt(image: [u8]) {
     _ = reply(block(image, 0) + block(image, 1) + block(image, 2)[..50])
   })
 
-  expect result.exit_code == 1 and is_unchanged()
+  expect result.exit_code == 1 and result.stderr == "error: the connection was lost, so try again\n"
+  expect is_unchanged()
 }
 
 test "a download that's cut off goes on from the blocks that arrived" {
@@ -131,6 +133,23 @@ test "a block that's damaged on its way, or is in the wrong place, is asked for 
     })
 
     expect is_installed(image)
+  })
+}
+
+test "the device stops if the server goes silent, withdraws the download or talks nonsense" {
+  with_device(() => {
+    (answer, message) = each(
+      ("", "the server didn't answer in time, so try again"),
+      ("ERR missing\n", "the server refused: it no longer has that download"),
+      ("BLOCK 4294967295 00000000\n", "the server's reply makes no sense"),
+    )
+    result = update_from(() => {
+      _ = reply(offer("new"))
+      _ = reply(answer)
+      wait(3m)
+    })
+
+    expect result.exit_code == 1 and result.stderr == "error: {message}\n" and is_unchanged()
   })
 }
 
