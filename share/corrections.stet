@@ -14,13 +14,11 @@ pub fn make(guess: [u8], wanted: [u8]) -> List<u8> {
 
   var corrections = List<u8>(), at: Size = 0
   loop {
+    // The corrections so far fix all that's before `at`, and those for the rest can follow them.
     invariant at <= wanted.size and fix_first(corrections, guess, wanted, at)
 
     start = at + guess[at..].common_prefix(wanted[at..]).size
-    if start == wanted.size {
-      proof follows(corrections, guess, wanted, at, [])
-      return corrections
-    }
+    if start == wanted.size { return corrections }
 
     end = end_of_mistake(guess, wanted, start)
     spec earlier = corrections
@@ -28,7 +26,6 @@ pub fn make(guess: [u8], wanted: [u8]) -> List<u8> {
     leb128.put(edit corrections, u64(end - start))
     corrections.extend(wanted[start..end])
 
-    prove corrections == earlier + correction(start - at, wanted[start..end])
     proof one_more_fixed(earlier, guess, wanted, at, start, end)
     at = end
   }
@@ -141,19 +138,7 @@ proof fn one_more_fixed(
     }
   } by {
     reads_back(guess[at..], wanted[at..], start - at, end - start, later.corrections)
-    prove guess[at..][end - at..] == guess[end..] and wanted[at..][end - at..] == wanted[end..]
-    prove wanted[at..][start - at..end - at] == wanted[start..end]
-    prove turn_into(added + later.corrections, guess[at..], wanted[at..])
-    follows(earlier, guess, wanted, at, added + later.corrections)
-    prove earlier + (added + later.corrections) == earlier + added + later.corrections
   }
-}
-
-proof fn follows(earlier: [u8], guess: [u8], wanted: [u8], at: Size, later: [u8]) {
-  require fix_first(earlier, guess, wanted, at)
-  claim if turn_into(later, guess[at..], wanted[at..]) { turn_into(earlier + later, guess, wanted) }
-
-  prove Later { corrections: later }.corrections == later
 }
 
 proof fn reads_back(guess: [u8], wanted: [u8], kept: Size, replaced: Size, later: [u8]) {
@@ -165,7 +150,5 @@ proof fn reads_back(guess: [u8], wanted: [u8], kept: Size, replaced: Size, later
 
   all = correction(kept, wanted[kept..kept + replaced]) + later
   leb128.reads_back(all, u64(kept))
-  prove after_number(all) == leb128.encoding(replaced) + wanted[kept..kept + replaced] + later
   leb128.reads_back(after_number(all), u64(replaced))
-  prove after_number(after_number(all)) == wanted[kept..kept + replaced] + later
 }
