@@ -12,3 +12,19 @@
 4. My device always has a good image to start from. An update writes only the spare slot, and switches to it only once its checksum is right.
 5. A download that's cut off goes on from the blocks that I have, and a damaged block is never used.
 6. Only the team can publish, and an image that the server has confirmed is never lost or changed.
+
+## Other rules
+- Publishing an older image again rolls every device back to it. Publishing an image with another map replaces its map.
+- Images are kept for good, so a device with any of them can be patched straight to the latest.
+- A patch is removed when a later release is published. A device that was fetching it is told `missing`, and its next run gets a new offer.
+- If a patch is exactly as large as the image, the image is sent.
+- A device that lacks its field table fetches all of it before a patch, even for a tiny change. One that has just been given a whole image lacks it.
+- If the server lacks the memory to make a patch or can't save it, it logs that and offers the whole image.
+- The server makes one patch at a time. A caller that has waited 45 s for its turn is told `busy`.
+- Functions are matched by name, then by body, and what's left by searching for runs of the same bytes. Functions that share a name are paired in order.
+- An address that points outside all the moved code and data is predicted to stay the same.
+- An image can't be empty.
+- A device switches to the new slot as soon as it has checked it, and leaves the old image in the other.
+- A device asks for a damaged block three times in all. It doesn't reconnect by itself: it exits with 1, and the next run resumes.
+- A device with no file `active` starts from slot a. If that file names no slot, the device refuses to update.
+- A second update of the same device waits up to a minute for the first.
