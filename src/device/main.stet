@@ -1,7 +1,6 @@
 // Brings a device's firmware up to date.
 import cli
 import error
-import io
 import settings
 import /share/checksums { Checksum }
 import /share/client { Client }
@@ -13,6 +12,16 @@ import ./slots { Flash }
 // Nothing writes an image or switches slots but Flash.install, whose claims say when it may.
 claim never uses slots.Flash.write_image except [slots.Flash.install]
 claim never uses slots.Flash.activate except [slots.Flash.install]
+
+claim never uses files except [
+  files.read,
+  slots.open,
+  slots.Flash.write_image,
+  slots.Flash.activate,
+  slots.Flash.save_field_table,
+  slots.Flash.discard_journal,
+  download.fetch,
+]
 
 // Updates the firmware in FLASH, a folder that stands for the device's two slots.
 data Options {
@@ -45,7 +54,7 @@ fn update(flash: Flash, edit server: Client) {
       :map => fail client.unexpected_reply()
     }
 
-    io.remove(flash.journal_path())
+    flash.discard_journal()
 
     // After a field table, the device asks again for the patch.
     if file.kind is not :fields {

@@ -29,6 +29,8 @@ fn read_active(folder: Path) -> Slot {
 // Where the blocks of an unfinished download are kept.
 pub fn Flash.journal_path(self) -> Path { "{@folder}/download" }
 
+pub fn Flash.discard_journal(self) { io.remove(@journal_path()) }
+
 // A blank slot is empty.
 pub fn Flash.image(self, slot: Slot) -> List<u8> {
   io.read("{@folder}/{slot.name}.bin") catch io.Error { reason: :missing, .. } { [] }
