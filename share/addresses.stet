@@ -12,6 +12,8 @@ pub table FieldKind | mark: u8 | width: Size | is_relative: Bool {
 }
 
 pub fn kind_with_mark(mark: u8) -> FieldKind? {
+  claim if result is some(kind) { kind.mark == mark } else { width_of(mark) == 0 }
+
   if mark == 0 { return none }  // Most bytes begin no field.
   FieldKind.all.first_where(kind => kind.mark == mark)
 }
@@ -61,6 +63,17 @@ fn origin(kind: FieldKind, place: u64) -> i128 {
 }
 
 // ## What the claims mean, in exact arithmetic and without the code above
+
+// How many bytes the field with this mark takes, or 0 if the mark stands for no field.
+pub spec fn width_of(mark: u8) -> Int {
+  match mark {
+    1 | 5 => 4
+    2 => 8
+    3 => 1
+    4 => 2
+    else => 0
+  }
+}
 
 spec fn points_to(kind: FieldKind, field: [u8], place: Int) -> Int {
   match kind {
