@@ -87,6 +87,15 @@ pub spec fn fields_are_inside(marks: [u8]) -> Bool {
   every at, mark in marks { mark == 0 or 0 < width_of(mark) <= marks.size - at }
 }
 
+// Whether no field begins inside another.
+pub spec fn fields_are_apart(marks: [u8]) -> Bool {
+  every first in 0..marks.size {
+    every second in first + 1..marks.size {
+      marks[second] == 0 or first + width_of(marks[first]) <= second
+    }
+  }
+}
+
 pub spec fn is_table_for(table: [u8], image: Image) -> Bool {
   fields_are_inside(image.marks) and table == table_of(image.base, image.marks)
 }

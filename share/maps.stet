@@ -1,15 +1,16 @@
 // Reads a map, which is the team's list of an image's functions and address fields. README.md has
 // the format.
 import codec
-import ./addresses { FieldKind }
+import ./addresses { FieldKind, width_of }
 import ./files
 import ./images { Image }
 
 pub data Function { name: Text, start: Size, size: Size }
 
-// The functions are in the order of their positions. They're inside the image and don't overlap,
-// and the same goes for the fields.
+// The functions are in the order of their positions. They're inside the image and don't overlap.
 pub type Build { pub readonly image: Image, pub readonly functions: List<Function> }
+  // Whatever the map says, each field is inside the image, and no two overlap.
+  claim images.fields_are_inside(@image.marks) and images.fields_are_apart(@image.marks)
 
 pub table Problem | explanation: Str {
   syntax          | "expected `function NAME OFFSET SIZE`, or a field such as `abs32 OFFSET`"
@@ -23,10 +24,17 @@ pub data MapError { line: Size, problem: Problem }
 
 pub fn parse(take bytes: List<u8>, map: [u8]) -> Build fails MapError {
   require bytes.size <= files.max_size
+  claim if succeeds { result.image.bytes == old bytes }
 
   var base: u64? = none, functions = List<Function>(), marks = List.filled(bytes.size, u8(0))
   var in_function = List.filled(bytes.size, false), in_field = List.filled(bytes.size, false)
   for index, line in map.split('\n') {
+    invariant marks.size == in_field.size == bytes.size
+    invariant images.fields_are_inside(marks) and images.fields_are_apart(marks)
+    invariant every first in 0..marks.size {
+      every i in first..first + width_of(marks[first]) { in_field[i] }
+    }
+
     entry = parse_entry(line.cut('#').0, base is none, bytes.size) catch problem {
       fail MapError { line: index + 1, problem }
     }
@@ -92,6 +100,10 @@ fn parse_hex(digits: Str) -> u64? {
 }
 
 fn occupy(edit is_taken: [Bool], line: Size) {
+  claim if succeeds {
+    every i in 0..is_taken.size { is_taken[i] and not (old is_taken)[i] }
+  }
+
   if is_taken.has(true) { fail MapError { line, problem: :overlap } }
   is_taken.fill(true)
 }

@@ -7,6 +7,7 @@ import cursor
 import leb128
 import ./corrections
 import ./images { Image }
+import ./maps { Build }
 import ./prediction { Move, Offset }
 
 // The moves have to be inside both images, in the order of the old one, and not overlap there. How
@@ -41,6 +42,26 @@ pub fn apply(source: Image, patch: [u8]) -> Image? {
     base: parts.base,
     bytes: try corrections.apply(guess.bytes, parts.byte_corrections),
     marks: try corrections.apply(guess.marks, parts.mark_corrections),
+  }
+}
+
+// What a device keeps in a slot.
+pub data Firmware { image: List<u8>, field_table: List<u8> }
+
+// Applies a patch as a device does, which knows its fields only from their table.
+pub fn apply_on_device(image: [u8], field_table: [u8], patch: [u8]) -> Firmware? {
+  claim never panics
+
+  built = try apply(try images.with_field_table(copy image, field_table), patch)
+  Firmware { field_table: built.field_table(), image: built.bytes }
+}
+
+// **Exactness on a device.** From the old image and the table that the server made for it, a patch
+// gives exactly the new image, and the table that the server will expect the next time.
+pub proof fn is_exact_on_device(before: Build, after: Build, moves: [Move]) {
+  claim if make(before.image, after.image, moves) returns patch {
+    apply_on_device(before.image.bytes, before.image.field_table(), patch)
+      == Firmware { image: after.image.bytes, field_table: after.image.field_table() }
   }
 }
 

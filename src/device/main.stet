@@ -4,7 +4,6 @@ import error
 import settings
 import /share/checksums { Checksum }
 import /share/client { Client }
-import /share/images
 import /share/patches
 import ./download { Download }
 import ./slots { Flash }
@@ -48,8 +47,9 @@ fn update(flash: Flash, edit server: Client) {
       :fields => flash.save_field_table(flash.active, contents)
       :image => flash.install(contents, none, latest)
       :patch => {
-        built = patched(image, table, contents) else fail error.other("the patch doesn't apply")
-        flash.install(built.bytes, built.field_table(), latest)
+        built = patches.apply_on_device(image, table else [], contents)
+          else fail error.other("the patch doesn't apply")
+        flash.install(built.image, built.field_table, latest)
       }
       :map => fail client.unexpected_reply()
     }
@@ -62,10 +62,6 @@ fn update(flash: Flash, edit server: Client) {
       return Console.print("slot {spare.name} is now active, with {checksums.text(latest)}")
     }
   }
-}
-
-fn patched(image: [u8], table: [u8]?, patch: [u8]) -> images.Image? {
-  patches.apply(try images.with_field_table(copy image, try table), patch)
 }
 
 fn main() {
