@@ -75,7 +75,7 @@ pub spec fn width_of(mark: u8) -> Int {
   }
 }
 
-spec fn points_to(kind: FieldKind, field: [u8], place: Int) -> Int {
+pub spec fn points_to(kind: FieldKind, field: [u8], place: Int) -> Int {
   match kind {
     :abs32 => unsigned(field, 0, 4)
     :abs64 => unsigned(field, 0, 8)
@@ -85,7 +85,7 @@ spec fn points_to(kind: FieldKind, field: [u8], place: Int) -> Int {
   }
 }
 
-spec fn can_reach(kind: FieldKind, place: Int, address: Int) -> Bool {
+pub spec fn can_reach(kind: FieldKind, place: Int, address: Int) -> Bool {
   match kind {
     :abs32 => 0 <= address < 1 << 32
     :abs64 => 0 <= address < 1 << 64

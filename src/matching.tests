@@ -23,7 +23,13 @@ fn sample_build(function_count: samples.FunctionCount, version: samples.Version)
 }
 
 fn exact_patch(before: Build, after: Build) -> List<u8> {
-  patch = patches.make(before.image, after.image, find_moves(before, after))
+  moves = find_moves(before, after)
+
+  // What's proved of the prediction is for moves that don't overlap in the new image.
+  landed = moves.sorted_by(move => move.to)
+  expect every i in 1..landed.size { landed[i - 1].to + landed[i - 1].size <= landed[i].to }
+
+  patch = patches.make(before.image, after.image, moves)
   expect patches.apply(before.image, patch) == after.image
   patch
 }
