@@ -16,6 +16,14 @@ pub fn make(source: Image, wanted: Image, moves: [Move]) -> List<u8> {
   // **Exactness.** The patch gives exactly the new image, however wrong the prediction was.
   claim apply(source, result) == wanted
 
+  // **Only what's left is corrected.** The corrections are those for the prediction from these very
+  // moves, so there are none if it was right.
+  claim if moves.all(move => move.fits(source.bytes.size, wanted.bytes.size)) {
+    guessed = prediction.predict(source, moves, wanted.base, wanted.bytes.size)
+    split(result).byte_corrections == corrections.make(guessed.bytes, wanted.bytes)
+      and split(result).mark_corrections == corrections.make(guessed.marks, wanted.marks)
+  }
+
   // The guess is made from the table as a device will read it.
   table = movement_table(moves)
   guess = predict(source, table, wanted.base, wanted.bytes.size)
@@ -68,6 +76,11 @@ pub proof fn is_exact_on_device(before: Build, after: Build, moves: [Move]) {
 fn predict(source: Image, table: [u8], base: u64, size: Size) -> Image? {
   require images.fits_in_memory(base, size)
   claim if result is some(guess) { guess.base == base and guess.bytes.size == size }
+  claim every moves: List<Move> {
+    if is_table_for(table, moves, source.bytes.size, size) {
+      result == prediction.predict(source, moves, base, size)
+    }
+  }
 
   prediction.predict(source, try read_moves(table, source.bytes.size, size), base, size)
 }
@@ -77,8 +90,13 @@ fn predict(source: Image, table: [u8], base: u64, size: Size) -> Image? {
 // image, which may be negative and so is in zigzag form, and the size.
 
 fn movement_table(moves: [Move]) -> List<u8> {
+  claim result == entries(moves, 0) and prediction.are_in_order(moves)
+
   var table = List<u8>(), previous = Move { from: 0, to: 0, size: 0 }
-  for move in moves {
+  for done, move in moves {
+    invariant previous == move_before(moves, done) and prediction.are_in_order(moves[..done])
+    invariant table + entries(moves, done) == entries(moves, 0)
+
     gap = u64.of(move.from - (previous.from + previous.size))
       else panic("the moves are out of order")
     leb128.put(edit table, gap)
@@ -92,9 +110,27 @@ fn movement_table(moves: [Move]) -> List<u8> {
 
 fn read_moves(table: [u8], old_size: Size, new_size: Size) -> List<Move>? {
   claim if result is some(moves) { moves.all(move => move.fits(old_size, new_size)) }
+  claim every written: List<Move> {
+    if is_table_for(table, written, old_size, new_size) { result == written }
+  }
 
   var input = cursor.new(table), moves = List<Move>(), previous = Move { from: 0, to: 0, size: 0 }
   while not input.is_at_end() {
+    invariant previous == move_before(moves, moves.size)
+    invariant every written: List<Move> {
+      if is_table_for(table, written, old_size, new_size) {
+        moves.is_prefix_of(written) and input.rest == entries(written, moves.size)
+      }
+    }
+
+    prove every written: List<Move> {
+      if is_table_for(table, written, old_size, new_size) {
+        moves.size < written.size and begins_with_move(input.rest, written, moves.size)
+      }
+    } by {
+      first_entry(written, moves.size)
+    }
+
     (old_gap, new_gap, size) = (
       input.varint_size(),
       input.zigzag_varint(),
@@ -128,6 +164,8 @@ fn join(
   byte_corrections: [u8],
   mark_corrections: [u8],
 ) -> List<u8> {
+  claim split(result) == Parts { base, size, table, byte_corrections, mark_corrections }
+
   var patch = List<u8>()
   leb128.put(edit patch, base)
   leb128.put(edit patch, u64(size))
@@ -146,4 +184,55 @@ fn split(patch: [u8]) -> Parts {
     byte_corrections: input.length_prefixed(),
     mark_corrections: input.length_prefixed(),
   }
+}
+
+// ## For the proofs
+
+spec fn is_table_for(table: [u8], moves: [Move], old_size: Size, new_size: Size) -> Bool {
+  prediction.are_in_order(moves)
+    and moves.all(move => move.fits(old_size, new_size))
+    and table == entries(moves, 0)
+}
+
+spec fn move_before(moves: [Move], index: Int) -> Move {
+  if 0 < index <= moves.size { moves[index - 1] } else { Move { from: 0, to: 0, size: 0 } }
+}
+
+// The table's entries for the moves from `index` on.
+spec fn entries(moves: [Move], index: Int) -> List<u8> {
+  decreases moves.size - index
+
+  if not 0 <= index < moves.size { return [] }
+  (previous, move) = (move_before(moves, index), moves[index])
+  leb128.encoding(max(move.from - (previous.from + previous.size), 0))
+    + leb128.encoding(leb128.zigzag(move.to - (previous.to + previous.size)))
+    + leb128.encoding(move.size)
+    + entries(moves, index + 1)
+}
+
+spec fn after_number(bytes: [u8]) -> [u8] { bytes[leb128.end(bytes, 0)..] }
+
+spec fn begins_with(bytes: [u8], number: Int) -> Bool {
+  leb128.end(bytes, 0) > 0 and leb128.first(bytes) == number
+}
+
+spec fn begins_with_move(first: [u8], moves: [Move], index: Int) -> Bool {
+  if not 0 <= index < moves.size { return false }
+  (previous, move) = (move_before(moves, index), moves[index])
+  (second, third) = (after_number(first), after_number(after_number(first)))
+  begins_with(first, move.from - (previous.from + previous.size))
+    and begins_with(second, leb128.zigzag(move.to - (previous.to + previous.size)))
+    and begins_with(third, move.size)
+    and after_number(third) == entries(moves, index + 1)
+}
+
+proof fn first_entry(moves: [Move], index: Int) {
+  require 0 <= index < moves.size, prediction.are_in_order(moves)
+  claim begins_with_move(entries(moves, index), moves, index)
+
+  (previous, move) = (move_before(moves, index), moves[index])
+  all = entries(moves, index)
+  leb128.reads_back(all, u64(move.from - (previous.from + previous.size)))
+  leb128.reads_back(after_number(all), leb128.zigzag(move.to - (previous.to + previous.size)))
+  leb128.reads_back(after_number(after_number(all)), u64(move.size))
 }
