@@ -2,6 +2,7 @@
 
 ## Open questions
 - **How does a device know where its address fields are?** The spec has a patch carry only a movement table and corrections, so the device must know already. It keeps a table of fields beside its image. It downloads that once, before its first patch, and each patch brings it up to date.
+- **What if the team publishes in the middle of an update?** A field table that has been fetched can't be taken back, so the rest of the update may no longer fit under rule 3. The update is then stopped, and the next one begins afresh. That keeps the rule for each update, but over the two the device may fetch more than the image, and it has to be run again.
 - **Should images be signed?** The spec speaks only of checksums, which catch damage but not forgery. Nothing is signed or encrypted, not even the team's token, so use a network that you trust.
 - **Is there more than one product?** The spec names none, so a server has one line of firmware, and every device is brought to the image that was published last.
 
@@ -17,6 +18,8 @@
 - Publishing an older image again rolls every device back to it. Publishing an image with another map replaces its map.
 - Images are kept for good, so a device with any of them can be patched straight to the latest.
 - A patch is removed when a later release is published. A device that was fetching it is told `missing`, and its next run gets a new offer.
+- An update is one run of a device, on one connection. If a release after its field table would take it past the size of the whole image, it's told `missing` too.
+- Rule 3 counts the sizes of the files in an update, and not the protocol's lines or a damaged block that's sent again.
 - If a patch is exactly as large as the image, the image is sent.
 - A device that lacks its field table fetches all of it before a patch, even for a tiny change. One that has just been given a whole image lacks it.
 - If the server lacks the memory to make a patch or can't save it, it logs that and offers the whole image.

@@ -225,6 +225,49 @@ test "the field table counts toward the size of a patch, for a caller that's mis
   })
 }
 
+// A map with a one-byte field at each of these offsets.
+fn jumps(from: Size, to: Size) -> Text {
+  var map = Text(bare_map)
+  for at in from..to { map.add("rel8 {at}\n") }
+  map
+}
+
+// Publishes two images, and fetches the 1,001-byte table for the first, whose patch is tiny.
+fn fetch_large_table(connection: Str) -> Image {
+  first = noise(2_000, 1)
+  map = jumps(0, 1_000)
+  for image in [first, first + noise(1, 2)] { _ = publish("team", image, map) }
+  expect fetch(connection, send(connection, "OFFER {sum(first)}\n")).size == 1_001
+  maps.parse(first, map).image
+}
+
+test "an update stops if a release after its table would take it past the whole image" {
+  with_server(() => {
+    first = fetch_large_table("device")
+
+    // Of these, one is sent whole, one is patched, and one is the same image with another map.
+    (image, map) = each(
+      (noise(900, 3), bare_map),
+      (first.bytes[1_000..] + noise(500, 3), bare_map),
+      (first.bytes + noise(1, 2), jumps(1_000, 2_000)),
+    )
+    _ = publish("team", image, map)
+    expect ask("device", first) == "ERR missing"
+
+    offer = ask("next run", first)
+    expect offer.ends_with(sum(image)) and fetch("next run", offer).size <= image.size
+  })
+}
+
+test "an update goes on to a release after its table, if it's still within the whole image" {
+  with_server(() => {
+    first = fetch_large_table("device")
+    image = first.bytes + noise(2, 3)
+    _ = publish("team", image, jumps(0, 1_000))
+    expect patched("device", first, ask("device", first))?.bytes == image
+  })
+}
+
 test "publishing an old image again rolls devices back to it" {
   with_server(() => {
     (first, second) = (publish_version(1), publish_version(2))

@@ -15,21 +15,61 @@ import ./state { database, Release, State }
 
 const max_wait_for_patch = 45s
 
+// One connection's update, which takes a second offer if its first was a field table.
+pub type Update { progress: Progress? = none }
+
+// The device with `image` was offered `table`, which brings its downloads to `total` bytes.
+data Progress { image: Checksum, table: Checksum, total: Size }
+
+// A download, and the image that it leads to.
+data Step { file: File, latest: File }
+
+pub fn Update.new() -> Update { Update {} }
+
 // `image` and `fields` are the checksums of what the device has.
-pub fn offer_for(image: Checksum, fields: Checksum?) -> Offer {
+pub fn Update.offer_for(edit self, image: Checksum, fields: Checksum?) -> Offer {
+  @offer(image, fields, next_step(image, fields) else return :current)
+}
+
+// The team may have published since the device was offered its table. If the rest would now take
+// the update past the whole image, it's withdrawn, as a patch is that a release has overtaken.
+fn Update.offer(edit self, image: Checksum, fields: Checksum?, step: Step) -> Offer {
+  // **Never more than the image,** counting the tables that the device has come back with. Nothing
+  // else is refused.
+  spec total = (old self).fetched(image, fields) + step.file.size
+  claim succeeds == (total <= step.latest.size)
+  claim if succeeds { result == :download(step.file, step.latest.checksum) }
+  claim if succeeds and step.file.kind is :fields { @fetched(image, step.file.checksum) == total }
+
+  fetched = @fetched(image, fields)
+  if fetched + step.file.size > step.latest.size { fail Refusal.missing }
+  @progress = if step.file.kind is :fields {
+    Progress { image, table: step.file.checksum, total: fetched + step.file.size }
+  } else {
+    none
+  }
+
+  :download(step.file, step.latest.checksum)
+}
+
+// A caller that doesn't come back with the table that it was offered is beginning another update.
+fn Update.fetched(self, image: Checksum, fields: Checksum?) -> Size {
+  progress = @progress else return 0
+  if image == progress.image and fields == progress.table { progress.total } else { 0 }
+}
+
+// Returns none if the device is up to date.
+fn next_step(image: Checksum, fields: Checksum?) -> Step? {
   loop {
     state = database.state()
     latest = state.latest else fail Refusal.empty
-    whole = Offer.download(latest.image, latest.image.checksum)
-    if image == latest.image.checksum { return :current }
+    whole = Step { file: latest.image, latest: latest.image }
+    if image == latest.image.checksum { return none }
     source = state.release(image) else return whole
 
     if state.comparison(source) is some(comparison) {
       missing = if fields == source.fields.checksum { none } else { some(source.fields) }
-      return :download(
-        next_download(latest.image, comparison.patch, missing),
-        latest.image.checksum,
-      )
+      return Step { ..whole, file: next_download(latest.image, comparison.patch, missing) }
     }
 
     // The team may publish during this wait, so look at the state again afterward.

@@ -9,7 +9,7 @@ import /share/checksums { Checksum }
 import /share/files { File, Kind }
 import /share/maps { MapError }
 import /share/protocol { Refusal, Reply, Request }
-import ./offers
+import ./offers { Update }
 import ./publishing
 import ./state { database }
 
@@ -21,11 +21,12 @@ pub const options: listener.Options = listener.Options {
 // A refusal closes the connection. The caller may be speaking another protocol, or be about to
 // send an upload, and neither may be taken for requests.
 pub fn handle_connection(edit connection: listener.Connection, tokens: config.Tokens) {
+  var update = Update()
   loop {
     connection.mark_idle()  // A shutdown doesn't wait for a connection that is between requests.
     line = connection.read_line(protocol.max_line_size)
     request = protocol.parse_request(line) else return refuse(edit connection, :bad)
-    answer(edit connection, request, tokens) catch e {
+    answer(edit connection, edit update, request, tokens) catch e {
       match e {
         Refusal(reason) => return refuse(edit connection, reason)
         error.Error(failure) => {
@@ -38,9 +39,14 @@ pub fn handle_connection(edit connection: listener.Connection, tokens: config.To
   }
 }
 
-fn answer(edit connection: listener.Connection, request: Request, tokens: config.Tokens) {
+fn answer(
+  edit connection: listener.Connection,
+  edit update: Update,
+  request: Request,
+  tokens: config.Tokens,
+) {
   match request {
-    :offer(image, fields) => connection.send(Reply.offer(offers.offer_for(image, fields)).line())
+    :offer(image, fields) => connection.send(Reply.offer(update.offer_for(image, fields)).line())
     :block(kind, file, index) => send_block(edit connection, kind, file, index)
     :publish(token, image, map) => {
       check_token(connection, token, tokens)
