@@ -28,6 +28,7 @@
 - An address that points outside all the moved code and data is predicted to stay the same.
 - An image can't be empty.
 - A device switches to the new slot as soon as it has checked it, and leaves the old image in the other.
+- After a field table, a device takes only a patch. If it's offered a second table or a whole image, it exits with 1, and the next run takes that offer.
 - A device asks for a damaged block three times in all. It doesn't reconnect by itself: it exits with 1, and the next run resumes.
 - A device with no file `active` starts from slot a. If that file names no slot, the device refuses to update.
 - A second update of the same device waits up to a minute for the first.

@@ -4,7 +4,9 @@ import error
 import settings
 import /share/checksums { Checksum }
 import /share/client { Client }
+import /share/files { File }
 import /share/patches
+import /share/protocol { Offer }
 import ./download { Download }
 import ./slots { Flash }
 
@@ -31,37 +33,56 @@ data Options {
 Options is cli.Cli { flash as "FLASH" }
 
 fn update(flash: Flash, edit server: Client) {
-  image = flash.image(flash.active)
-  checksum = checksums.of(image)
-  loop {
-    table = flash.field_table()
-    :offer(offer) = server.ask(:offer(checksum, table.map(fields => checksums.of(fields))))
-      else fail client.unexpected_reply()
-    :download(file, latest) = offer else return Console.print("up to date")
-
-    Download { contents, kept } = download.fetch(edit server, file, flash.journal_path())
-    resumed = if kept > 0 { ", of which {kept} were kept from an earlier try" } else { "" }
-    Console.print("downloaded {file.kind.name}: {file.size} bytes{resumed}")
-
-    match file.kind {
-      :fields => flash.save_field_table(flash.active, contents)
-      :image => flash.install(contents, none, latest)
-      :patch => {
-        built = patches.apply_on_device(image, table else [], contents)
-          else fail error.other("the patch doesn't apply")
-        flash.install(built.image, built.field_table, latest)
-      }
-      :map => fail client.unexpected_reply()
-    }
-
-    flash.discard_journal()
-
-    // After a field table, the device asks again for the patch.
-    if file.kind is not :fields {
-      spare = flash.active.other()
-      return Console.print("slot {spare.name} is now active, with {checksums.text(latest)}")
+  // **One file, or a field table and then a patch,** whatever the server offers.
+  claim download.fetch.calls.size <= 2
+  claim before download.fetch(_, file, _) {
+    every download.fetch(_, earlier, _) returned _ {
+      earlier.kind is :fields and file.kind is :patch
     }
   }
+
+  image = flash.image(flash.active)
+  checksum = checksums.of(image)
+  var table = flash.field_table()
+  var offer = ask(edit server, checksum, table)
+  if offer is :download(file, _) and file.kind is :fields {
+    fields = fetch(flash, edit server, file)
+    flash.save_field_table(flash.active, fields)
+    flash.discard_journal()
+    table = fields
+
+    offer = ask(edit server, checksum, table)
+    if offer is :download(next, _) and next.kind is not :patch {
+      fail error.other("the update changed after its field table, so try again")
+    }
+  }
+
+  :download(file, latest) = offer else return Console.print("up to date")
+  match file.kind {
+    :image => flash.install(fetch(flash, edit server, file), none, latest)
+    :patch => {
+      built = patches.apply_on_device(image, table else [], fetch(flash, edit server, file))
+        else fail error.other("the patch doesn't apply")
+      flash.install(built.image, built.field_table, latest)
+    }
+    :fields | :map => fail client.unexpected_reply()
+  }
+
+  flash.discard_journal()
+  Console.print("slot {flash.active.other().name} is now active, with {checksums.text(latest)}")
+}
+
+fn ask(edit server: Client, image: Checksum, table: [u8]?) -> Offer {
+  :offer(offer) = server.ask(:offer(image, table.map(fields => checksums.of(fields))))
+    else fail client.unexpected_reply()
+  offer
+}
+
+fn fetch(flash: Flash, edit server: Client, file: File) -> List<u8> {
+  Download { contents, kept } = download.fetch(edit server, file, flash.journal_path())
+  resumed = if kept > 0 { ", of which {kept} were kept from an earlier try" } else { "" }
+  Console.print("downloaded {file.kind.name}: {file.size} bytes{resumed}")
+  contents
 }
 
 fn main() {

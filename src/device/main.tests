@@ -187,3 +187,29 @@ test "the device doesn't switch to an image that isn't the one it was promised" 
     expect result.stderr == "error: the new image has the wrong checksum\n" and is_unchanged()
   })
 }
+
+test "after a field table, the device fetches nothing but a patch" {
+  with_device(() => {
+    table_offer = "DOWNLOAD fields {sum("table")} 5 {sum("new")}\n"
+    result = update_from(() => {
+      expect reply(table_offer) == "BLOCK fields {sum("table")} 0\n"
+      expect reply(block("table", 0)) == "OFFER {sum(old_image)} {sum("table")}\n"
+      expect reply(each(table_offer, offer("new"))) == ""
+    })
+
+    expect result.stderr == "error: the update changed after its field table, so try again\n"
+    expect result.exit_code == 1 and is_unchanged() and read_file("flash/a.fields") == "table"
+  })
+}
+
+test "the device is up to date if the team rolls back to its image after a field table" {
+  with_device(() => {
+    result = update_from(() => {
+      _ = reply("DOWNLOAD fields {sum("table")} 5 {sum("new")}\n")
+      _ = reply(block("table", 0))
+      _ = reply("CURRENT\n")
+    })
+
+    expect result.exit_code == 0 and result.stdout.ends_with("up to date\n") and is_unchanged()
+  })
+}
