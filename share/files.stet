@@ -1,5 +1,6 @@
 // The files that the server keeps, and how they're cut into blocks.
 import crc
+import sha256
 import ./checksums { Checksum }
 
 // As much as a large flash chip in a laptop holds. A map has the same limit.
@@ -26,6 +27,8 @@ pub fn describe(kind: Kind, contents: [u8]) -> File {
 }
 
 pub fn File.matches(self, contents: [u8]) -> Bool {
+  claim result == (contents.size == @size and sha256.sha256(contents) == @checksum)
+
   contents.size == @size and checksums.of(contents) == @checksum
 }
 

@@ -41,6 +41,25 @@ fn update(flash: Flash, edit server: Client) {
     }
   }
 
+  // The slot is checked against what the server last promised.
+  claim before slots.Flash.install(_, _, _, expected) {
+    last ask returned offer and offer is :download(_, latest) and latest == expected
+  }
+
+  // A patch is applied to the image and the table that the server was last told of, and the table
+  // that it gives is the one that's saved.
+  claim before patches.apply_on_device(old_image, old_table, _) {
+    last ask(_, told_image, told_table) returned _
+      and told_image == checksums.of(old_image)
+      and (told_table else []) == old_table
+  }
+
+  claim before slots.Flash.install(_, new_image, new_table, _) {
+    if last patches.apply_on_device returned some(made) {
+      new_image == made.image and new_table == made.field_table
+    }
+  }
+
   image = flash.image(flash.active)
   checksum = checksums.of(image)
   var table = flash.field_table()

@@ -3,6 +3,7 @@
 // it again if it's missing or wrong.
 import error
 import io
+import sha256
 import /share/checksums { Checksum }
 
 pub type Slot = a | b
@@ -53,6 +54,13 @@ pub fn Flash.install(self, image: [u8], table: [u8]?, expected: Checksum) {
     Flash.holds(slot: chosen, checksum: expected) returned true
   }
 
+  // Its field table is saved before the switch.
+  claim before Flash.activate(_, chosen) {
+    if table is some(wanted) {
+      Flash.save_field_table(slot: chosen, table: wanted) returned _
+    }
+  }
+
   spare = @active.other()
   @write_image(spare, image)
   if not @holds(spare, expected) { fail error.other("the new image has the wrong checksum") }
@@ -63,6 +71,12 @@ pub fn Flash.install(self, image: [u8], table: [u8]?, expected: Checksum) {
 fn Flash.write_image(self, slot: Slot, image: [u8]) { io.save("{@folder}/{slot.name}.bin", image) }
 
 fn Flash.holds(self, slot: Slot, checksum: Checksum) -> Bool {
+  claim if succeeds and result {
+    any Flash.image(_, read) returned contents {
+      read == slot and sha256.sha256(contents) == checksum
+    }
+  }
+
   checksums.of(@image(slot)) == checksum
 }
 
