@@ -11,7 +11,7 @@ import /share/maps { Build }
 import /share/patches
 import /share/protocol { Offer, Refusal }
 import ./matching
-import ./state { database, Release, State }
+import ./state { database, Comparison, Release, State }
 
 const max_wait_for_patch = 45s
 
@@ -28,6 +28,17 @@ pub fn Update.new() -> Update { Update {} }
 
 // `image` and `fields` are the checksums of what the device has.
 pub fn Update.offer_for(edit self, image: Checksum, fields: Checksum?) -> Offer {
+  // Every download that's offered is this device's next step, and has been counted.
+  claim before next_step(for_image, for_fields) { for_image == image and for_fields == fields }
+  claim before Update.offer(_, for_image, for_fields, step) {
+    for_image == image and for_fields == fields and last next_step returned next and next == step
+  }
+
+  claim if succeeds {
+    (result is :current and next_step returned none)
+      or (last Update.offer returned offer and offer == result)
+  }
+
   @offer(image, fields, next_step(image, fields) else return :current)
 }
 
@@ -60,21 +71,76 @@ fn Update.fetched(self, image: Checksum, fields: Checksum?) -> Size {
 
 // Returns none if the device is up to date.
 fn next_step(image: Checksum, fields: Checksum?) -> Step? {
-  loop {
-    state = database.state()
-    latest = state.latest else fail Refusal.empty
-    whole = Step { file: latest.image, latest: latest.image }
-    if image == latest.image.checksum { return none }
-    source = state.release(image) else return whole
-
-    if state.comparison(source) is some(comparison) {
-      missing = if fields == source.fields.checksum { none } else { some(source.fields) }
-      return Step { ..whole, file: next_download(latest.image, comparison.patch, missing) }
+  // The answer is what was chosen for this device, or the whole image if no patch could be made.
+  claim before choose(_, for_image, for_fields) { for_image == image and for_fields == fields }
+  claim if succeeds {
+    last choose returned choice and match choice {
+      :empty => false
+      :current => result is none
+      :download(step) => result == step
+      :compare(_, latest) => result == whole(latest) and last compare_in_turn returned false
     }
-
-    // The team may publish during this wait, so look at the state again afterward.
-    if not compare_in_turn(source, latest) { return whole }
   }
+
+  loop {
+    match choose(database.state(), image, fields) {
+      :empty => fail Refusal.empty
+      :current => return none
+      :download(step) => return step
+
+      // The team may publish during this wait, so look at the state again afterward.
+      :compare(source, latest) => if not compare_in_turn(source, latest) { return whole(latest) }
+    }
+  }
+}
+
+// With `compare`, it isn't yet known whether there's a patch that's smaller than the image.
+type Choice = empty | current | download(Step) | compare(source: Release, latest: Release)
+
+fn choose(state: State, image: Checksum, fields: Checksum?) -> Choice {
+  claim (result is :empty) == (state.latest is none)
+  claim (result is :current) == (state.latest?.image.checksum == image)
+  claim if result is :download(step) {
+    state.latest?.image == step.latest and step.file.size <= step.latest.size
+  }
+
+  // **An unknown checksum gets the whole image.**
+  claim if state.latest is some(latest)
+      and result is not :current
+      and state.release(image) is none {
+    result is :download(step) and step.file == latest.image
+  }
+
+  // **So does a device for which that's no larger.** Its table counts exactly if it lacks it.
+  claim if state.latest is some(latest)
+      and result is not :current
+      and state.release(image) is some(source) {
+    has_table = fields == source.fields.checksum
+    table_size = if has_table { 0 } else { source.fields.size }
+    match state.comparison(image) {
+      none => result == :compare(source, latest)
+      some(Comparison { patch: some(patch) })
+        if table_size + patch.size < latest.image.size => result is :download(step)
+          and step.file == if has_table { patch } else { source.fields }
+      some(_) => result is :download(step) and step.file == latest.image
+    }
+  }
+
+  latest = state.latest else return :empty
+  if image == latest.image.checksum { return :current }
+  source = state.release(image) else return :download(whole(latest))
+  comparison = state.comparison(image) else return :compare(source, latest)
+  missing = if fields == source.fields.checksum { none } else { some(source.fields) }
+  :download(Step {
+    file: next_download(latest.image, comparison.patch, missing),
+    latest: latest.image,
+  })
+}
+
+fn whole(latest: Release) -> Step {
+  claim result.file == latest.image and result.latest == latest.image
+
+  Step { file: latest.image, latest: latest.image }
 }
 
 // A device that's missing its field table has to fetch that before it can use the patch.

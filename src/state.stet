@@ -49,15 +49,23 @@ pub fn State.publish(edit self, release: Release, image: [u8], map: [u8], fields
   @comparisons.clear()
 }
 
-pub fn State.release(self, image: Checksum) -> Release? { @releases.get(image) }
+pub fn State.release(self, image: Checksum) -> Release? {
+  claim result == @releases.row(image)
 
-pub fn State.comparison(self, source: Release) -> Comparison? {
-  @comparisons.get(source.image.checksum)
+  @releases.get(image)
+}
+
+pub fn State.comparison(self, image: Checksum) -> Comparison? {
+  claim result == @comparisons.row(image)
+
+  @comparisons.get(image)
 }
 
 // This is false if the comparison has been made, or the team has published since it was asked for.
 pub fn State.needs_comparison(self, source: Release, latest: Release) -> Bool {
-  @latest == latest and @release(source.image.checksum) == source and @comparison(source) is none
+  @latest == latest
+    and @release(source.image.checksum) == source
+    and @comparison(source.image.checksum) is none
 }
 
 pub fn State.save_comparison(

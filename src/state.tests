@@ -20,7 +20,7 @@ test "a patch isn't saved if the team published while it was being made" {
   (first, second) = (published(edit state, "first", "map"), published(edit state, "second", "map"))
   _ = published(edit state, each("first", "second", "third"), "another map")
   state.save_comparison(first, second, patch("stale"))
-  expect state.comparison(first) is none
+  expect state.comparison(first.image.checksum) is none
 }
 
 test "a replaced map is removed only once no release has it" {
