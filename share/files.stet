@@ -22,14 +22,32 @@ pub data File { kind: Kind, checksum: Checksum, size: FileSize }
 
 pub fn describe(kind: Kind, contents: [u8]) -> File {
   require 1 <= contents.size <= max_size
+  claim result.kind == kind and result.is_of(contents)
 
   File { kind, checksum: checksums.of(contents), size: contents.size }
 }
 
 pub fn File.matches(self, contents: [u8]) -> Bool {
-  claim result == (contents.size == @size and sha256.sha256(contents) == @checksum)
+  claim result == @is_of(contents)
 
   contents.size == @size and checksums.of(contents) == @checksum
+}
+
+// Whether these bytes have the file's size and checksum.
+pub spec fn File.is_of(self, contents: [u8]) -> Bool {
+  contents.size == @size and sha256.sha256_of(contents) == @checksum
+}
+
+// A file together with its bytes.
+pub type Blob { pub readonly file: File, pub readonly contents: [u8] }
+  claim @file.is_of(@contents)
+
+// The caller has already made or checked the checksum, so this doesn't work it out again.
+pub fn Blob.new(file: File, contents: [u8]) -> Blob {
+  from contents
+  proved require file.is_of(contents)
+
+  Blob { file, contents }
 }
 
 pub fn File.block_count(self) -> Size { @size.ceil_div(block_size) }

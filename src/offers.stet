@@ -6,7 +6,7 @@ import server/rules
 import server/slots
 import server/store
 import /share/checksums { Checksum }
-import /share/files { File }
+import /share/files { Blob, File }
 import /share/maps { Build }
 import /share/patches
 import /share/protocol { Offer, Refusal }
@@ -177,7 +177,8 @@ fn compare(source: Release, latest: Release) {
 
   (before, after) = (load(state, source), load(state, latest))
   patch = cores.compute(() => make_patch(before.build(), after.build())) else fail Refusal.busy
-  database.change(rules.no_caller(), (draft, _) => draft.save_comparison(source, latest, patch))
+  blob: Blob? = if patch is some((file, contents)) { Blob(file, contents) } else { none }
+  database.change(rules.no_caller(), (draft, _) => draft.save_comparison(source, latest, blob))
 }
 
 data Upload { image: List<u8>, map: List<u8> }

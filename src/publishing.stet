@@ -1,10 +1,10 @@
 // Checks what the team has uploaded, and saves it.
 import cores
 import server/rules
-import /share/files { File }
+import /share/files { Blob, File }
 import /share/maps
 import /share/protocol { Refusal }
-import ./state { database, Release }
+import ./state { database }
 
 // Returns once the release is safely on disk.
 pub fn publish(image: File, image_bytes: [u8], map: File, map_bytes: [u8]) {
@@ -16,11 +16,8 @@ pub fn publish(image: File, image_bytes: [u8], map: File, map_bytes: [u8]) {
     (files.describe(:fields, made), made)
   }) else fail Refusal.busy
 
-  release = Release { image, map, fields }
-  database.change(
-    rules.no_caller(),
-    (state, _) => state.publish(release, image_bytes, map_bytes, table),
-  )
+  blobs = (Blob(image, image_bytes), Blob(map, map_bytes), Blob(fields, table))
+  database.change(rules.no_caller(), (state, _) => state.publish(blobs.0, blobs.1, blobs.2))
 
   // The release is out even if this fails, and the next one will finish the job.
   remove_unused_files() catch e { Log.line("can't remove old patches: {e}") }

@@ -2,11 +2,14 @@
 import server/saved_state
 import server/store
 import /share/checksums { Checksum }
-import /share/files { File, Kind }
+import /share/files { Blob, File, Kind }
 
 data Block { contents: List<u8> }
 
-// A file's kind and checksum, and the block's number.
+// A file's kind and checksum.
+type FileName = (Text, Checksum)
+
+// A file's name, and the block's number.
 type BlockKey = (Text, Checksum, Int)
 
 // The team uploads an image and its map, and the server makes the field table from them.
@@ -35,15 +38,30 @@ pub State is saved_state.Stored {
       ((kind, _, _), old_block, _) => kind != Kind.image.name or old_block is none,
     )
     tx.guard_rule("a published image is never changed or removed", images_are_kept)
+
+    releases_are_kept = after.releases.all_changes(before.releases, (_, _, now) => now is not none)
+      and (before.latest is none or after.latest is not none)
+    tx.guard_rule("a release is never forgotten", releases_are_kept)
+
+    if not tx.skips_proof {
+      proved require if before.is_valid() { after.is_valid() }
+      proved require if before.is_valid() { images_are_kept }
+      proved require releases_are_kept
+    }
   }
 }
 
 // Publishing an image again makes it the latest, and replaces its map.
-pub fn State.publish(edit self, release: Release, image: [u8], map: [u8], fields: [u8]) {
+pub fn State.publish(edit self, image: Blob, map: Blob, fields: Blob) {
+  require image.file.kind is :image, map.file.kind is :map, fields.file.kind is :fields
+  claim @latest == Release { image: image.file, map: map.file, fields: fields.file }
+  claim if (old self).is_valid() { @is_valid() and @keeps_images_of(old self) }
+
+  release = Release { image: image.file, map: map.file, fields: fields.file }
   if @latest == release { return }
-  @add_file(release.image, image)
-  @add_file(release.map, map)
-  @add_file(release.fields, fields)
+  @add_file(image)
+  @add_file(map)
+  @add_file(fields)
   @releases.put(release.image.checksum, release)
   @latest = release
   @comparisons.clear()
@@ -68,15 +86,13 @@ pub fn State.needs_comparison(self, source: Release, latest: Release) -> Bool {
     and @comparison(source.image.checksum) is none
 }
 
-pub fn State.save_comparison(
-  edit self,
-  source: Release,
-  latest: Release,
-  patch: (File, List<u8>)?,
-) {
+pub fn State.save_comparison(edit self, source: Release, latest: Release, patch: Blob?) {
+  require if patch is some(blob) { blob.file.kind is :patch }
+  claim if (old self).is_valid() { @is_valid() and @keeps_images_of(old self) }
+
   if not @needs_comparison(source, latest) { return }
-  if patch is some((file, contents)) { @add_file(file, contents) }
-  @comparisons.put(source.image.checksum, Comparison { patch: patch.map(((file, _)) => file) })
+  if patch is some(blob) { @add_file(blob) }
+  @comparisons.put(source.image.checksum, Comparison { patch: patch?.file })
 }
 
 pub fn State.contents(self, file: File) -> List<u8> {
@@ -89,29 +105,158 @@ pub fn State.contents(self, file: File) -> List<u8> {
 }
 
 pub fn State.block(self, kind: Kind, file: Checksum, index: Int) -> List<u8>? {
+  claim result == @blocks.row((kind.name, file, index))?.contents
+
   @blocks.get((kind.name, file, index))?.contents
 }
 
 // Removes a patch to an earlier release, or a map or field table that was replaced. Returns false
 // if there's none left.
 pub fn State.remove_unused_file(edit self) -> Bool {
-  var used = Set<File>()
-  for release in @releases.all().values() {
-    used.extend([release.image, release.map, release.fields])
-  }
+  claim if (old self).is_valid() { @is_valid() and @keeps_images_of(old self) }
 
-  used.extend(@comparisons.all().values().filter_map(comparison => comparison.patch))
-
-  file = @files.all().values().first_where(file => not used.has(file)) else return false
-  @files.remove((file.kind.name, file.checksum))
-  for index in 0..file.block_count() { @blocks.remove((file.kind.name, file.checksum, index)) }
+  used = @used_files()
+  file = @files.all()
+      .values()
+      .first_where(file => file.kind is not :image and not used.has(name_of(file)))
+    else return false
+  @remove_file(file)
   true
 }
 
-fn State.add_file(edit self, file: File, contents: [u8]) {
-  if @files.has((file.kind.name, file.checksum)) { return }
-  @files.insert((file.kind.name, file.checksum), file)
-  for index, block in contents.chunks(files.block_size) {
+fn State.used_files(self) -> Set<FileName> {
+  claim every image: Checksum {
+    if @releases.row(image) is some(release) {
+      result.has(name_of(release.map)) and result.has(name_of(release.fields))
+    }
+  }
+
+  claim every image: Checksum {
+    if @comparisons.row(image)?.patch is some(patch) { result.has(name_of(patch)) }
+  }
+
+  var used = Set<FileName>()
+  for release in @releases.all().values() {
+    used.add(name_of(release.map))
+    used.add(name_of(release.fields))
+  }
+
+  for comparison in @comparisons.all().values() {
+    if comparison.patch is some(patch) { used.add(name_of(patch)) }
+  }
+
+  used
+}
+
+fn name_of(file: File) -> FileName { (file.kind.name, file.checksum) }
+
+fn State.remove_file(edit self, file: File) {
+  claim @files.differs_only_at(old @files, name_of(file)) and @files.row(name_of(file)) is none
+  claim if (old self).files_are_whole() and (old @files).row(name_of(file)) == file {
+    @files_are_whole()
+  }
+
+  claim if file.kind is not :image { @keeps_images_of(old self) }
+
+  @files.remove(name_of(file))
+  for index in 0..file.block_count() {
+    invariant every key: BlockKey {
+      @blocks.row(key)
+        == if (key.0, key.1) == name_of(file) and 0 <= key.2 < index {
+          none
+        } else {
+          (old @blocks).row(key)
+        }
+    }
+
+    @blocks.remove((file.kind.name, file.checksum, index))
+  }
+}
+
+fn State.add_file(edit self, blob: Blob) {
+  claim @files.differs_only_at(old @files, name_of(blob.file)) and @has_file(blob.file)
+  claim if (old self).files_are_whole() { @files_are_whole() and @keeps_images_of(old self) }
+
+  (file, contents) = (blob.file, blob.contents)
+  if @files.has(name_of(file)) { return }
+  @files.insert(name_of(file), file)
+  for index in 0..file.block_count() {
+    invariant every key: BlockKey {
+      if (key.0, key.1) == name_of(file) and 0 <= key.2 < index {
+        @blocks.row(key) is some(block) and block.contents == block_of(contents, key.2)
+      } else {
+        @blocks.row(key) == (old @blocks).row(key)
+      }
+    }
+
+    block = contents.chunk_up_to(index, files.block_size)
     @blocks.put((file.kind.name, file.checksum, index), Block { contents: copy block })
+  }
+
+  prove has_blocks_of(@blocks, file, contents)
+}
+
+// ## What's true of every state that the server saves
+
+pub proof fn new_state_is_valid() { claim State {}.is_valid() }
+
+pub spec fn State.is_valid(self) -> Bool {
+  @files_are_whole()
+    and (if @latest is some(latest) { @releases.row(latest.image.checksum) == latest })
+    and (every image: Checksum {
+      if @releases.row(image) is some(release) {
+        release.image.checksum == image
+          and release.has_right_kinds()
+          and @has_file(release.image)
+          and @has_file(release.map)
+          and @has_file(release.fields)
+      }
+    })
+    and every image: Checksum {
+      if @comparisons.row(image)?.patch is some(patch) { patch.kind is :patch and @has_file(patch) }
+    }
+}
+
+pub spec fn Release.has_right_kinds(self) -> Bool {
+  @image.kind is :image and @map.kind is :map and @fields.kind is :fields
+}
+
+pub spec fn State.has_file(self, file: File) -> Bool { @files.row(name_of(file)) is not none }
+
+// Each file's blocks make up bytes that have its checksum, and there are no other blocks.
+spec fn State.files_are_whole(self) -> Bool {
+  (every name: FileName {
+    if @files.row(name) is some(file) {
+      name == name_of(file) and any contents: List<u8> { has_blocks_of(@blocks, file, contents) }
+    }
+  })
+    and every key: BlockKey {
+      if @blocks.row(key) is not none {
+        @files.row((key.0, key.1)) is some(file) and 0 <= key.2 < file.block_count()
+      }
+    }
+}
+
+spec fn has_blocks_of(
+  blocks: store.Table<BlockKey, Block, store.OnDisk>,
+  file: File,
+  contents: [u8],
+) -> Bool {
+  contents.size == file.size and file.is_of(contents) and every index in 0..file.block_count() {
+    blocks.row((file.kind.name, file.checksum, index)) is some(block)
+      and block.contents == block_of(contents, index)
+  }
+}
+
+spec fn block_of(contents: [u8], index: Int) -> [u8] {
+  start = index * 16_384
+  if 0 <= start <= contents.size { contents[start..min(start + 16_384, contents.size)] } else { [] }
+}
+
+spec fn State.keeps_images_of(self, before: State) -> Bool {
+  every key: BlockKey {
+    if key.0 == Kind.image.name and before.blocks.row(key) is not none {
+      @blocks.row(key) == before.blocks.row(key)
+    }
   }
 }

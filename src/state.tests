@@ -1,25 +1,17 @@
 import server/saved_state { fake_tx, run_rules }
 
+fn blob(kind: Kind, contents: Str) -> Blob { Blob(files.describe(kind, contents), contents) }
+
 fn published(edit state: State, image: Str, map: Str) -> Release {
-  release = Release {
-    image: files.describe(:image, image),
-    map: files.describe(:map, map),
-    fields: files.describe(:fields, "one table for all"),
-  }
-
-  state.publish(release, image, map, "one table for all")
-  release
-}
-
-fn patch(contents: Str) -> (File, List<u8>) {
-  (files.describe(:patch, contents), copy contents.bytes)
+  state.publish(blob(:image, image), blob(:map, map), blob(:fields, "one table for all"))
+  state.latest else panic("nothing was published")
 }
 
 test "a patch isn't saved if the team published while it was being made" {
   var state = State {}
   (first, second) = (published(edit state, "first", "map"), published(edit state, "second", "map"))
   _ = published(edit state, each("first", "second", "third"), "another map")
-  state.save_comparison(first, second, patch("stale"))
+  state.save_comparison(first, second, blob(:patch, "stale"))
   expect state.comparison(first.image.checksum) is none
 }
 
@@ -44,6 +36,16 @@ test "a change that rewrites or removes an image's block is refused" {
   } else {
     after.blocks.put(key, Block { contents: [0] })
   }
+
+  run_rules(before, after, edit tx)
+  expect tx.broken_rule is not none
+}
+
+test "a change that forgets a release is refused" {
+  var before = State {}
+  first = published(edit before, "first", "map")
+  var after = copy before, tx = fake_tx("", Clock.now())
+  if each(true, false) { after.releases.remove(first.image.checksum) } else { after.latest = none }
 
   run_rules(before, after, edit tx)
   expect tx.broken_rule is not none
