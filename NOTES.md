@@ -22,7 +22,7 @@
 - Rule 3 counts the sizes of the files in an update, and not the protocol's lines or a damaged block that's sent again.
 - If a patch is exactly as large as the image, the image is sent.
 - A device that lacks its field table fetches all of it before a patch, even for a tiny change. One that has just been given a whole image lacks it.
-- If the server lacks the memory to make a patch or can't save it, it logs that and offers the whole image.
+- If the server lacks the memory to make a patch, can't save it, or finds that an image or its fields no longer match their checksums, it logs that and offers the whole image.
 - The server makes one patch at a time. A caller that has waited 45 s for its turn is told `busy`.
 - Functions are matched by name, then by body, and what's left by searching for runs of the same bytes. Functions that share a name are paired in order.
 - An address that points outside all the moved code and data is predicted to stay the same.

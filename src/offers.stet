@@ -1,6 +1,7 @@
 // Decides what a device should download. A patch is made when the first device needs it, and saved
 // for the others.
 import cores
+import error
 import tasks
 import server/rules
 import server/slots
@@ -8,10 +9,10 @@ import server/store
 import /share/checksums { Checksum }
 import /share/files { Blob, File }
 import /share/maps { Build }
-import /share/patches
+import /share/patches { Firmware }
 import /share/protocol { Offer, Refusal }
 import ./matching
-import ./state { database, Comparison, Release, State }
+import ./state { database, Comparison, Finding, is_patch_between, Release, State }
 
 const max_wait_for_patch = 45s
 
@@ -126,6 +127,23 @@ fn choose(state: State, image: Checksum, fields: Checksum?) -> Choice {
     }
   }
 
+  // **The right patch.** What's offered is saved, and a patch leads from this device's image and
+  // table to the latest.
+  claim if state.is_valid() and result is :download(step) {
+    state.has_file(step.file) and match step.file.kind {
+      :image => step.file == step.latest
+      :map => false
+      :fields => state.release(image) is some(source)
+        and source.image.checksum == image
+        and step.file == source.fields
+      :patch => state.release(image) is some(source)
+        and state.latest is some(latest)
+        and source.image.checksum == image
+        and fields == source.fields.checksum
+        and is_patch_between(step.file, source, latest)
+    }
+  }
+
   latest = state.latest else return :empty
   if image == latest.image.checksum { return :current }
   source = state.release(image) else return :download(whole(latest))
@@ -176,9 +194,10 @@ fn compare(source: Release, latest: Release) {
   if not state.needs_comparison(source, latest) { return }
 
   (before, after) = (load(state, source), load(state, latest))
-  patch = cores.compute(() => make_patch(before.build(), after.build())) else fail Refusal.busy
+  patch = cores.compute(() => make_patch(before, source, after, latest)) else fail Refusal.busy
   blob: Blob? = if patch is some((file, contents)) { Blob(file, contents) } else { none }
-  database.change(rules.no_caller(), (draft, _) => draft.save_comparison(source, latest, blob))
+  finding = Finding(source, latest, blob)
+  database.change(rules.no_caller(), (draft, _) => draft.save_comparison(finding))
 }
 
 data Upload { image: List<u8>, map: List<u8> }
@@ -190,13 +209,42 @@ fn load(state: Frozen<State>, release: Release) -> Upload {
   })
 }
 
-fn Upload.build(self) -> Build {
-  maps.parse(@image, @map) catch _ { panic("the map was checked when it was published") }
+// Devices know a release by its checksums, so a patch mustn't be made from anything else. That
+// could happen if a later server read the same map in another way.
+fn Upload.build(self, release: Release) -> Build {
+  claim if succeeds {
+    release.is_of(Firmware { image: result.image.bytes, field_table: result.image.field_table() })
+  }
+
+  build = maps.parse(@image, @map) catch _ { panic("the map was checked when it was published") }
+  if not release.image.matches(build.image.bytes)
+      or not release.fields.matches(build.image.field_table()) {
+    fail error.other("a release doesn't read back as it was published")
+  }
+
+  build
 }
 
 // Returns none if the patch is no smaller than the image.
-fn make_patch(before: Build, after: Build) -> (File, List<u8>)? {
-  patch = patches.make(before.image, after.image, matching.find_moves(before, after))
+fn make_patch(
+  old_upload: Upload,
+  source: Release,
+  new_upload: Upload,
+  latest: Release,
+) -> (File, List<u8>)? {
+  claim if succeeds and result is some((file, contents)) {
+    file.is_of(contents) and is_patch_between(file, source, latest)
+  }
+
+  claim if succeeds and result is none {
+    last patches.make returned made and made.size >= latest.image.size
+  }
+
+  (before, after) = (old_upload.build(source), new_upload.build(latest))
+  moves = matching.find_moves(before, after)
+  patch = patches.make(before.image, after.image, moves)
   if patch.size >= after.image.bytes.size { return none }
+
+  proof patches.is_exact_on_device(before, after, moves)
   (files.describe(:patch, patch), patch)
 }

@@ -3,6 +3,7 @@ import server/saved_state
 import server/store
 import /share/checksums { Checksum }
 import /share/files { Blob, File, Kind }
+import /share/patches { Firmware }
 
 data Block { contents: List<u8> }
 
@@ -17,6 +18,17 @@ pub data Release { image: File, map: File, fields: File }
 
 // How to get from an older release to the latest. There's no patch if the image is as small.
 pub data Comparison { patch: File? }
+
+// What comparing two releases found.
+pub type Finding { source: Release, latest: Release, patch: Blob? }
+  claim if @patch is some(blob) { is_patch_between(blob.file, @source, @latest) }
+
+pub fn Finding.new(source: Release, latest: Release, patch: Blob?) -> Finding {
+  from patch
+  proved require if patch is some(blob) { is_patch_between(blob.file, source, latest) }
+
+  Finding { source, latest, patch }
+}
 
 pub type State {
   pub readonly latest: Release? = none,
@@ -86,10 +98,10 @@ pub fn State.needs_comparison(self, source: Release, latest: Release) -> Bool {
     and @comparison(source.image.checksum) is none
 }
 
-pub fn State.save_comparison(edit self, source: Release, latest: Release, patch: Blob?) {
-  require if patch is some(blob) { blob.file.kind is :patch }
+pub fn State.save_comparison(edit self, finding: Finding) {
   claim if (old self).is_valid() { @is_valid() and @keeps_images_of(old self) }
 
+  Finding { source, latest, patch } = finding
   if not @needs_comparison(source, latest) { return }
   if patch is some(blob) { @add_file(blob) }
   @comparisons.put(source.image.checksum, Comparison { patch: patch?.file })
@@ -213,8 +225,30 @@ pub spec fn State.is_valid(self) -> Bool {
       }
     })
     and every image: Checksum {
-      if @comparisons.row(image)?.patch is some(patch) { patch.kind is :patch and @has_file(patch) }
+      if @comparisons.row(image)?.patch is some(patch) {
+        @releases.row(image) is some(source)
+          and @latest is some(latest)
+          and is_patch_between(patch, source, latest)
+          and @has_file(patch)
+      }
     }
+}
+
+// Whether a device with the source's image and field table gets the target's from this patch. Each
+// is known by its size and checksum.
+pub spec fn is_patch_between(patch: File, source: Release, target: Release) -> Bool {
+  patch.kind is :patch and any before: Firmware {
+    any contents: List<u8> {
+      source.is_of(before)
+        and patch.is_of(contents)
+        and patches.apply_on_device(before.image, before.field_table, contents) is some(after)
+        and target.is_of(after)
+    }
+  }
+}
+
+pub spec fn Release.is_of(self, firmware: Firmware) -> Bool {
+  @image.is_of(firmware.image) and @fields.is_of(firmware.field_table)
 }
 
 pub spec fn Release.has_right_kinds(self) -> Bool {
