@@ -6,13 +6,25 @@ import cli
 import net
 import system
 import tasks
+import server/auth_throttle
 import server/config
 import server/listener
 import server/saved_state
 import server/saved_state_disk
 import /share/files
+import ./offers
+import ./publishing
 import ./state { database }
 import ./talk
+
+// **Only the team can publish.** A request's token has been accepted before anything is published
+// for it, and nothing else changes a release. Saving a comparison doesn't, as its claims say.
+claim before publishing.publish(_, _, _, _) inside talk.answer {
+  auth_throttle.verify_token_text returned :valid(_)
+}
+
+claim never uses state.State.publish except [publishing.publish]
+claim never uses saved_state.Database.change except [publishing.publish, offers.compare]
 
 data Options is cli.Cli {
   listen: net.Address,  // where devices and the team connect

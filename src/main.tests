@@ -120,6 +120,27 @@ test "a wrong token can't publish" {
   })
 }
 
+test "a token that's nearly right is refused, even on a connection that has published" {
+  with_server(() => {
+    _ = publish("team", "first image")
+    guess = each(token[1..], token[..19], "{token}0", token.upper_ascii(), "team", "team:{token}")
+    expect send("team", publish_line("forged", with_token: guess)) == "ERR denied"
+    expect send("device", "OFFER {sum("first image")}\n") == "CURRENT"
+  })
+}
+
+test "a stranger who keeps guessing gets nothing published, and doesn't lock the team out" {
+  with_server(() => {
+    for n in 0..40 {
+      reply = send("stranger {n}", publish_line("forged", with_token: "guess{n}"))
+      expect reply == "ERR denied" or (n > 0 and reply == "ERR busy")
+    }
+
+    expect send("early", "OFFER {sum("unknown")}\n") == "ERR empty"
+    expect publish("team", "first image") == "PUBLISHED {sum("first image")}"
+  })
+}
+
 test "an upload that doesn't match its checksum is refused" {
   with_server(() => {
     expect send("team", publish_line("first image")) == "READY"

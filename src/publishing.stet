@@ -1,13 +1,18 @@
 // Checks what the team has uploaded, and saves it.
 import cores
 import server/rules
+import server/saved_state
 import /share/files { Blob, File }
 import /share/maps
 import /share/protocol { Refusal }
-import ./state { database }
+import ./state { database, State }
 
 // Returns once the release is safely on disk.
 pub fn publish(image: File, image_bytes: [u8], map: File, map_bytes: [u8]) {
+  claim if succeeds {
+    any save(saved, _, _) returned _ { saved.file == image }
+  }
+
   (fields, table) = cores.compute(() => {
     if not image.matches(image_bytes) or not map.matches(map_bytes) { fail Refusal.damaged }
     made = maps.parse(copy image_bytes, map_bytes).image.field_table()
@@ -16,11 +21,18 @@ pub fn publish(image: File, image_bytes: [u8], map: File, map_bytes: [u8]) {
     (files.describe(:fields, made), made)
   }) else fail Refusal.busy
 
-  blobs = (Blob(image, image_bytes), Blob(map, map_bytes), Blob(fields, table))
-  database.change(rules.no_caller(), (state, _) => state.publish(blobs.0, blobs.1, blobs.2))
+  save(Blob(image, image_bytes), Blob(map, map_bytes), Blob(fields, table))
 
   // The release is out even if this fails, and the next one will finish the job.
   remove_unused_files() catch e { Log.line("can't remove old patches: {e}") }
+}
+
+fn save(image: Blob, map: Blob, fields: Blob) {
+  claim if succeeds {
+    saved_state.Database.change returned _ and State.publish(image: image) returned _
+  }
+
+  database.change(rules.no_caller(), (state, _) => state.publish(image, map, fields))
 }
 
 // Each file takes a change of its own, so that no change is large.

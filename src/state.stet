@@ -99,6 +99,7 @@ pub fn State.needs_comparison(self, source: Release, latest: Release) -> Bool {
 }
 
 pub fn State.save_comparison(edit self, finding: Finding) {
+  claim @latest == old @latest and identical(@releases, old @releases)
   claim if (old self).is_valid() { @is_valid() and @keeps_images_of(old self) }
 
   Finding { source, latest, patch } = finding

@@ -45,6 +45,17 @@ fn answer(
   request: Request,
   tokens: config.Tokens,
 ) {
+  claim before auth_throttle.verify_token_text(_, given, known) {
+    request is :publish(token, _, _) and given == token and identical(known, tokens)
+  }
+
+  // An image is only confirmed once it has been saved.
+  claim before Reply.line(reply) {
+    if reply is :published(checksum) {
+      any publishing.publish(image, _, _, _) returned _ { image.checksum == checksum }
+    }
+  }
+
   match request {
     :offer(image, fields) => connection.send(Reply.offer(update.offer_for(image, fields)).line())
     :block(kind, file, index) => send_block(edit connection, kind, file, index)
