@@ -5,7 +5,13 @@ import ./addresses { FieldKind, width_of }
 import ./files
 import ./images { Image }
 
-pub data Function { name: Text, start: Size, size: Size }
+// A function's name is the team's secret. Other modules can tell whether two are the same, but
+// can't read or print one.
+pub type Name { text: Text }
+
+pub Name is Equal
+
+pub data Function { name: Name, start: Size, size: Size }
 
 // The functions are in the order of their positions. They're inside the image and don't overlap.
 pub type Build { pub readonly image: Image, pub readonly functions: List<Function> }
@@ -72,7 +78,11 @@ fn parse_entry(line: [u8], is_first: Bool, image_size: Size) -> Entry fails Prob
     _ if is_first => fail Problem.no_base
     ["function", name, offset, length] => {
       size = Size.of(parse_number(length)) else fail Problem.outside
-      :function(Function { name, start: parse_offset(offset, size, image_size), size })
+      :function(Function {
+        name: Name { text: name },
+        start: parse_offset(offset, size, image_size),
+        size,
+      })
     }
     [name, offset] => {
       kind = FieldKind.from_name(name) else fail Problem.syntax

@@ -12,8 +12,10 @@ test "entries may come in any order, with comments, blank lines and either line 
     """)
   expect build.image.base == 0xffff_ffff_ffff_fff0
   expect build.image.marks == [0, 0, 1, 0, 0, 0, 0, 0, 0, 0, 0, 0, 0, 0, 0, 3]
-  expect build.functions
-    == [Function { name: "boot", start: 0, size: 8 }, Function { name: "tick", start: 8, size: 8 }]
+  expect build.functions == [
+    Function { name: Name { text: "boot" }, start: 0, size: 8 },
+    Function { name: Name { text: "tick" }, start: 8, size: 8 },
+  ]
 }
 
 test "a map has to begin with a base at which the image fits" {

@@ -2,7 +2,7 @@
 // poor match only makes a patch larger.
 import /share/addresses
 import /share/images { Image }
-import /share/maps { Build, Function }
+import /share/maps { Build, Function, Name }
 import /share/prediction { Move }
 
 // One of the two images. Its fields are blanked, so that code looks the same wherever it's linked.
@@ -51,16 +51,18 @@ fn Matcher.add(edit self, move: Move) {
 // A function that was renamed is recognized by its body.
 type Likeness = name | body
 
-fn Side.key(self, function: Function, likeness: Likeness) -> List<u8> {
+type Feature = name(Name) | body(List<u8>)
+
+fn Side.key(self, function: Function, likeness: Likeness) -> Feature {
   match likeness {
-    :name => copy function.name.bytes
-    :body => copy @body(function)
+    :name => :name(function.name)
+    :body => :body(copy @body(function))
   }
 }
 
 // Where several functions are alike, as static ones with one name are, they're paired in order.
 fn Matcher.pair_functions(edit self, before: [Function], after: [Function], likeness: Likeness) {
-  var waiting = Map<List<u8>, List<Size>>()
+  var waiting = Map<Feature, List<Size>>()
   for index, function in reverse before {
     if not @before.is_free(function.start) { continue }
     waiting.get_or_insert(@before.key(function, likeness), []).push(index)

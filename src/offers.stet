@@ -1,18 +1,16 @@
 // Decides what a device should download. A patch is made when the first device needs it, and saved
 // for the others.
 import cores
-import error
 import tasks
 import server/rules
 import server/slots
 import server/store
 import /share/checksums { Checksum }
 import /share/files { Blob, File }
-import /share/maps { Build }
-import /share/patches { Firmware }
+import /share/patches
 import /share/protocol { Offer, Refusal }
 import ./matching
-import ./state { database, Comparison, Finding, is_patch_between, Release, State }
+import ./state { database, Comparison, Finding, is_patch_between, Release, State, Upload }
 
 const max_wait_for_patch = 45s
 
@@ -200,29 +198,8 @@ fn compare(source: Release, latest: Release) {
   database.change(rules.no_caller(), (draft, _) => draft.save_comparison(finding))
 }
 
-data Upload { image: List<u8>, map: List<u8> }
-
 fn load(state: Frozen<State>, release: Release) -> Upload {
-  store.read_state(state, saved => Upload {
-    image: saved.contents(release.image),
-    map: saved.contents(release.map),
-  })
-}
-
-// Devices know a release by its checksums, so a patch mustn't be made from anything else. That
-// could happen if a later server read the same map in another way.
-fn Upload.build(self, release: Release) -> Build {
-  claim if succeeds {
-    release.is_of(Firmware { image: result.image.bytes, field_table: result.image.field_table() })
-  }
-
-  build = maps.parse(@image, @map) catch _ { panic("the map was checked when it was published") }
-  if not release.image.matches(build.image.bytes)
-      or not release.fields.matches(build.image.field_table()) {
-    fail error.other("a release doesn't read back as it was published")
-  }
-
-  build
+  store.read_state(state, saved => saved.upload(release))
 }
 
 // Returns none if the patch is no smaller than the image.

@@ -1,8 +1,10 @@
 // What the server has saved.
+import error
 import server/saved_state
 import server/store
 import /share/checksums { Checksum }
 import /share/files { Blob, File, Kind }
+import /share/maps { Build }
 import /share/patches { Firmware }
 
 data Block { contents: List<u8> }
@@ -108,7 +110,30 @@ pub fn State.save_comparison(edit self, finding: Finding) {
   @comparisons.put(source.image.checksum, Comparison { patch: patch?.file })
 }
 
-pub fn State.contents(self, file: File) -> List<u8> {
+// A release's image and map. The map's bytes never leave this module.
+pub type Upload { image: List<u8>, map: List<u8> }
+
+pub fn State.upload(self, release: Release) -> Upload {
+  Upload { image: @contents(release.image), map: @contents(release.map) }
+}
+
+// Devices know a release by its checksums, so a patch mustn't be made from anything else. That
+// could happen if a later server read the same map in another way.
+pub fn Upload.build(self, release: Release) -> Build {
+  claim if succeeds {
+    release.is_of(Firmware { image: result.image.bytes, field_table: result.image.field_table() })
+  }
+
+  build = maps.parse(@image, @map) catch _ { panic("the map was checked when it was published") }
+  if not release.image.matches(build.image.bytes)
+      or not release.fields.matches(build.image.field_table()) {
+    fail error.other("a release doesn't read back as it was published")
+  }
+
+  build
+}
+
+fn State.contents(self, file: File) -> List<u8> {
   var contents = List<u8>()
   for index in 0..file.block_count() {
     contents.append(@block(file.kind, file.checksum, index) else panic("a file is saved whole"))
@@ -117,9 +142,15 @@ pub fn State.contents(self, file: File) -> List<u8> {
   contents
 }
 
-pub fn State.block(self, kind: Kind, file: Checksum, index: Int) -> List<u8>? {
-  claim result == @blocks.row((kind.name, file, index))?.contents
+// Returns a block that a caller may have.
+pub fn State.public_block(self, kind: Kind, file: Checksum, index: Int) -> List<u8>? {
+  // **Maps stay private.** The answer doesn't even depend on whether there's such a map.
+  claim result == if kind is :map { none } else { @blocks.row((kind.name, file, index))?.contents }
 
+  if kind.is_public { @block(kind, file, index) } else { none }
+}
+
+fn State.block(self, kind: Kind, file: Checksum, index: Int) -> List<u8>? {
   @blocks.get((kind.name, file, index))?.contents
 }
 

@@ -11,7 +11,7 @@ import /share/maps { MapError }
 import /share/protocol { Refusal, Reply, Request }
 import ./offers { Update }
 import ./publishing
-import ./state { database }
+import ./state { database, State }
 
 pub const options: listener.Options = listener.Options {
   shutdown_timeout: 10s,
@@ -67,8 +67,13 @@ fn answer(
 }
 
 fn send_block(edit connection: listener.Connection, kind: Kind, file: Checksum, index: u32) {
-  if not kind.is_public { fail Refusal.missing }
-  block = store.read_state(database.state(), state => state.block(kind, file, index))
+  claim before listener.Connection.send(_, bytes) {
+    any State.public_block(_, of_kind, of_file, at) returned some(contents) {
+      of_kind == kind and of_file == file and at == index and bytes.ends_with(contents)
+    }
+  }
+
+  block = store.read_state(database.state(), state => state.public_block(kind, file, index))
     else fail Refusal.missing
   header = Reply.block(u32(block.size), files.block_check(file, index, block))
   connection.send(concat([header.line(), block]))
