@@ -10,6 +10,7 @@ import /share/images { Image }
 import /share/maps
 import /share/patches
 import /share/samples { Sample }
+import ./matching
 
 with scenarios
 
@@ -414,5 +415,95 @@ test "no reply depends on what the functions are called" {
     other = real.map(map => renamed(map, name => sum(name)[..10 + name.size % 3]))
     secrets = real + other
     expect seen_by_caller(versions, real, secrets) == seen_by_caller(versions, other, secrets)
+  })
+}
+
+// ## Against a plain model
+
+// Two of the images are nearly the same, and the third has nothing in common with them.
+type Picture = first | shifted | unrelated
+
+// With `dense`, the field table is larger than the image.
+type Fields = no_fields | sparse | dense
+
+type Action = publish(Picture, Fields) | update(Picture, table: Fields?) | cut_power
+type Actions = List<Action> where it.size <= 12
+
+fn build_of(picture: Picture, fields: Fields) -> (maps.Build, Text) {
+  image = match picture {
+    :first => noise(200, 1)
+    :shifted => noise(3, 2) + noise(200, 1)
+    :unrelated => noise(90, 3)
+  }
+
+  map = match fields {
+    :no_fields => Text(bare_map)
+    :sparse => jumps(20, 30)
+    :dense => jumps(0, image.size)
+  }
+
+  (maps.parse(image, map), map)
+}
+
+// The files that a device should fetch. `source` is its release, if the server has that.
+fn expected_files(source: maps.Build?, table: [u8]?, latest: maps.Build) -> List<List<u8>> {
+  known = source else return [latest.image.bytes]
+  if known.image.bytes == latest.image.bytes { return [] }
+
+  patch = patches.make(known.image, latest.image, matching.find_moves(known, latest))
+  needed: List<List<u8>> = if table == known.image.field_table() {
+    [patch]
+  } else {
+    [known.image.field_table(), patch]
+  }
+
+  if needed.sum(file => file.size) < latest.image.bytes.size {
+    needed
+  } else {
+    [latest.image.bytes]
+  }
+}
+
+// Takes the server's offers as a device does, and returns the files.
+fn fetched_files(connection: Str, image: [u8], table: [u8]?) -> List<List<u8>> {
+  offer = send(connection, "OFFER {sum(image)} {table.map(bytes => sum(bytes)) else ""}\n")
+  if offer == "CURRENT" { return [] }
+  file = fetch(connection, offer)
+  if not offer.starts_with("DOWNLOAD fields ") { return [file] }
+  [file, fetch(connection, send(connection, "OFFER {sum(image)} {sum(file)}\n"))]
+}
+
+test "the server agrees with a plain list of releases" (actions: Actions) {
+  with_server(() => {
+    var published = List<(Picture, Fields)>()
+    for number, action in [Action.publish(:first, :sparse)] + actions {
+      connection = "caller {number}"
+      match action {
+        :publish(picture, fields) => {
+          (build, map) = build_of(picture, fields)
+          expect publish(connection, build.image.bytes, map) == "PUBLISHED {sum(build.image.bytes)}"
+          published.push((picture, fields))
+        }
+        :update(picture, fields) => {
+          image = build_of(picture, :no_fields).0.image.bytes
+          table = fields.map(had => build_of(picture, had).0.image.field_table())
+          source = published
+            .last_where(release => release.0 == picture)
+            .map(release => build_of(release.0, release.1).0)
+          latest = published[published.size - 1]
+          expect fetched_files(connection, image, table)
+            == expected_files(source, table, build_of(latest.0, latest.1).0)
+        }
+        :cut_power => {
+          power_loss()
+          start([])
+        }
+      }
+    }
+
+    for (picture, fields) in published {
+      image = build_of(picture, fields).0.image.bytes
+      expect fetch("archive", whole_offer(image)) == image
+    }
   })
 }

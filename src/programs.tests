@@ -136,6 +136,46 @@ test "two updates at once on one device leave its old image in the spare slot" {
   })
 }
 
+fn bytes_downloaded(result: CommandResult) -> Int {
+  result.stdout.lines().filter(line => line.starts_with("downloaded ")).sum(line => {
+    (line.words().get(2) else "").to_int() else panic("no size in {line}")
+  })
+}
+
+test "an update that the team overtakes takes no more than the image that it's for" {
+  with_programs(() => {
+    first = release(1)
+    host("laptop").write_file("flash/a.bin", first)
+    second = release(2)
+
+    // This image is smaller than the device's field table.
+    third = "unrelated"
+    host("desk").write_file("image", third)
+    host("desk").write_file("map", "base 0")
+
+    // Each of the device's syncs takes a second, so the release comes between each pair of steps.
+    host("laptop").set_disk_fault(:slow(1s))
+    delay = 500ms + 1s * each(0..10)
+    (result, _) = tasks.all(
+      () => update(),
+      () => {
+        _ = tasks.sleep(delay)
+        publish()
+      },
+    )
+
+    if result.exit_code == 0 {
+      expect running() == second or running() == third
+      expect bytes_downloaded(result) <= (running() else []).size
+    } else {
+      expect result.stderr == "error: the server refused: it no longer has that download\n"
+      expect running() == first and bytes_downloaded(result) <= second.size
+    }
+
+    expect update().exit_code == 0 and running() == third
+  })
+}
+
 // This runs many times, with a crash, a power loss, a failing disk or a lost connection at each
 // step.
 test "whatever fails, the device has its old image or the new one, and a retry finishes the job" {

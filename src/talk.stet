@@ -49,6 +49,15 @@ fn answer(
     request is :publish(token, _, _) and given == token and identical(known, tokens)
   }
 
+  // An offer is the one that was made for this request.
+  claim before Reply.line(reply) {
+    if reply is :offer(offer) {
+      last Update.offer_for(_, image, fields) returned made
+        and made == offer
+        and request == :offer(image, fields)
+    }
+  }
+
   // An image is only confirmed once it has been saved.
   claim before Reply.line(reply) {
     if reply is :published(checksum) {
