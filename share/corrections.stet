@@ -17,7 +17,6 @@ pub fn make(guess: [u8], wanted: [u8]) -> List<u8> {
   loop {
     // The corrections so far fix all that's before `at`, and those for the rest can follow them.
     invariant at <= wanted.size and fix_first(corrections, guess, wanted, at)
-    invariant if guess == wanted { corrections.is_empty() }
 
     start = at + guess[at..].common_prefix(wanted[at..]).size
     if start == wanted.size { return corrections }

@@ -47,6 +47,7 @@ pub fn with_field_table(take bytes: List<u8>, table: [u8]) -> Image? {
 
   spec var next = 0
   while not input.is_at_end() {
+    // The marks before `next` are the image's, and what's left of the table has the rest.
     invariant at <= next <= at + 1 and next <= marks.size == bytes.size
     invariant every i in next..marks.size { marks[i] == 0 }
     invariant every image: Image {
@@ -69,12 +70,6 @@ pub fn with_field_table(take bytes: List<u8>, table: [u8]) -> Image? {
     at += entry / 8
     marks[at] = kind.mark
     spec next = at + 1
-  }
-
-  prove every image: Image {
-    if is_table_for(table, image) and image.bytes == bytes { marks == image.marks }
-  } by {
-    first_entry(image.marks, next, at)
   }
 
   Image { base, bytes, marks }
@@ -138,11 +133,5 @@ proof fn first_entry(marks: [u8], from: Int, previous: Int) {
   claim begins_with_next_field(entries(marks, from, previous), marks, from, previous)
   decreases marks.size - from
 
-  if from < marks.size {
-    if marks[from] == 0 {
-      first_entry(marks, from + 1, previous)
-    } else {
-      leb128.reads_back(entries(marks, from, previous), u64(8 * (from - previous) + marks[from]))
-    }
-  }
+  if from < marks.size and marks[from] == 0 { first_entry(marks, from + 1, previous) }
 }

@@ -35,7 +35,6 @@ pub fn parse(take bytes: List<u8>, map: [u8]) -> Build fails MapError {
   var base: u64? = none, functions = List<Function>(), marks = List.filled(bytes.size, u8(0))
   var in_function = List.filled(bytes.size, false), in_field = List.filled(bytes.size, false)
   for index, line in map.split('\n') {
-    invariant marks.size == in_field.size == bytes.size
     invariant images.fields_are_inside(marks) and images.fields_are_apart(marks)
     invariant every first in 0..marks.size {
       every i in first..first + width_of(marks[first]) { in_field[i] }

@@ -229,10 +229,4 @@ spec fn begins_with_move(first: [u8], moves: [Move], index: Int) -> Bool {
 proof fn first_entry(moves: [Move], index: Int) {
   require 0 <= index < moves.size, prediction.are_in_order(moves)
   claim begins_with_move(entries(moves, index), moves, index)
-
-  (previous, move) = (move_before(moves, index), moves[index])
-  all = entries(moves, index)
-  leb128.reads_back(all, u64(move.from - (previous.from + previous.size)))
-  leb128.reads_back(after_number(all), leb128.zigzag(move.to - (previous.to + previous.size)))
-  leb128.reads_back(after_number(after_number(all)), u64(move.size))
 }

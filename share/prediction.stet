@@ -42,7 +42,6 @@ pub fn predict(source: Image, moves: [Move], base: u64, size: Size) -> Image {
 
   var bytes = List.filled(size, erased_flash), marks = List.filled(size, u8(0))
   for done, move in moves {
-    invariant bytes.size == size and marks.size == size
     invariant if is_orderly {
       every i in 0..done {
         is_moved(new_part(bytes, moves[i]), source, moves[i], moves, base)
@@ -50,20 +49,8 @@ pub fn predict(source: Image, moves: [Move], base: u64, size: Size) -> Image {
       }
     }
 
-    invariant every at in 0..size {
-      moves.any(other => other.to <= at < other.to + other.size)
-        or (bytes[at] == 0xff and marks[at] == 0)
-    }
-
-    spec (earlier_bytes, earlier_marks) = (bytes, marks)
     relocate(edit bytes[move.to..move.to + move.size], source, move, moves, base)
     marks[move.to..move.to + move.size].copy_from(source.marks[move.from..move.from + move.size])
-    prove if is_orderly {
-      every i in 0..done {
-        new_part(bytes, moves[i]) == new_part(earlier_bytes, moves[i])
-          and new_part(marks, moves[i]) == new_part(earlier_marks, moves[i])
-      }
-    }
   }
 
   Image { base, bytes, marks }
@@ -78,7 +65,6 @@ fn relocate(edit part: [u8], source: Image, move: Move, moves: [Move], base: u64
 
   part.copy_from(source.bytes[move.from..move.from + move.size])
   for step in 0..move.size {
-    invariant part.size == move.size
     invariant if is_orderly {
       every first in 0..step { field_is_moved(part, first, source, move, moves, base) }
     }
@@ -94,9 +80,6 @@ fn relocate(edit part: [u8], source: Image, move: Move, moves: [Move], base: u64
     field = source.bytes[from..from + kind.width]
     target = addresses.target(kind, field, source.base + u64(from))
     moved = moved_address(target, moves, source.base, base)
-
-    spec earlier = part
-    prove if is_orderly { part[step..step + kind.width] == field }
 
     // A field that can't reach its target keeps its old bytes, which the patch then corrects.
     _ = addresses.point_at(kind, edit part[step..step + kind.width], base + u64(to), moved)

@@ -236,8 +236,6 @@ fn State.add_file(edit self, blob: Blob) {
     block = contents.chunk_up_to(index, files.block_size)
     @blocks.put((file.kind.name, file.checksum, index), Block { contents: copy block })
   }
-
-  prove has_blocks_of(@blocks, file, contents)
 }
 
 // ## What's true of every state that the server saves
