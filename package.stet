@@ -6,6 +6,9 @@ limits src/main.stet
   may read $BACKUP_SENT
   may edit $DATA, data
 
+  // Every change to the store is proved to keep its rules.
+  nobody may use saved_state.Tx.skip_proof
+
 limits src/team/main.stet
   may connect to $--server
   may edit args

@@ -6,7 +6,7 @@ import server/rules
 import server/slots
 import server/store
 import /share/checksums { Checksum }
-import /share/files { Blob, File }
+import /share/files { File }
 import /share/patches
 import /share/protocol { Offer, Refusal }
 import ./matching
@@ -23,7 +23,11 @@ data Progress { image: Checksum, table: Checksum, total: Size }
 // A download, and the image that it leads to.
 data Step { file: File, latest: File }
 
-pub fn Update.new() -> Update { Update {} }
+pub fn Update.new() -> Update {
+  claim result.progress is none
+
+  Update {}
+}
 
 // `image` and `fields` are the checksums of what the device has.
 pub fn Update.offer_for(edit self, image: Checksum, fields: Checksum?) -> Offer {
@@ -49,7 +53,17 @@ fn Update.offer(edit self, image: Checksum, fields: Checksum?, step: Step) -> Of
   spec total = (old self).fetched(image, fields) + step.file.size
   claim succeeds == (total <= step.latest.size)
   claim if succeeds { result == :download(step.file, step.latest.checksum) }
-  claim if succeeds and step.file.kind is :fields { @fetched(image, step.file.checksum) == total }
+
+  // Only the same device, coming back with the table that it was just offered, has fetched any.
+  claim if succeeds {
+    every next_image: Checksum {
+      every next_fields: Checksum? {
+        goes_on =
+          step.file.kind is :fields and next_image == image and next_fields == step.file.checksum
+        @fetched(next_image, next_fields) == if goes_on { total } else { 0 }
+      }
+    }
+  }
 
   fetched = @fetched(image, fields)
   if fetched + step.file.size > step.latest.size { fail Refusal.missing }
@@ -192,9 +206,7 @@ fn compare(source: Release, latest: Release) {
   if not state.needs_comparison(source, latest) { return }
 
   (before, after) = (load(state, source), load(state, latest))
-  patch = cores.compute(() => make_patch(before, source, after, latest)) else fail Refusal.busy
-  blob: Blob? = if patch is some((file, contents)) { Blob(file, contents) } else { none }
-  finding = Finding(source, latest, blob)
+  finding = cores.compute(() => make_patch(before, source, after, latest)) else fail Refusal.busy
   database.change(rules.no_caller(), (draft, _) => draft.save_comparison(finding))
 }
 
@@ -202,26 +214,20 @@ fn load(state: Frozen<State>, release: Release) -> Upload {
   store.read_state(state, saved => saved.upload(release))
 }
 
-// Returns none if the patch is no smaller than the image.
-fn make_patch(
-  old_upload: Upload,
-  source: Release,
-  new_upload: Upload,
-  latest: Release,
-) -> (File, List<u8>)? {
-  claim if succeeds and result is some((file, contents)) {
-    file.is_of(contents) and is_patch_between(file, source, latest)
-  }
-
-  claim if succeeds and result is none {
-    last patches.make returned made and made.size >= latest.image.size
+fn make_patch(old_upload: Upload, source: Release, new_upload: Upload, latest: Release) -> Finding {
+  // The patch is dropped exactly if it's no smaller than the image.
+  claim before Finding.new(from, to, kept) {
+    from == source
+      and to == latest
+      and last patches.make returned made
+      and (kept is none) == (made.size >= latest.image.size)
   }
 
   (before, after) = (old_upload.build(source), new_upload.build(latest))
   moves = matching.find_moves(before, after)
   patch = patches.make(before.image, after.image, moves)
-  if patch.size >= after.image.bytes.size { return none }
+  if patch.size >= after.image.bytes.size { return Finding(source, latest, none) }
 
   proof patches.is_exact_on_device(before, after, moves)
-  (files.describe(:patch, patch), patch)
+  Finding(source, latest, (files.describe(:patch, patch), patch))
 }

@@ -22,12 +22,15 @@ pub data Release { image: File, map: File, fields: File }
 pub data Comparison { patch: File? }
 
 // What comparing two releases found.
-pub type Finding { source: Release, latest: Release, patch: Blob? }
-  claim if @patch is some(blob) { is_patch_between(blob.file, @source, @latest) }
+pub type Finding { source: Release, latest: Release, patch: (File, List<u8>)? }
+  claim if @patch is some((file, contents)) {
+    file.is_of(contents) and is_patch_between(file, @source, @latest)
+  }
 
-pub fn Finding.new(source: Release, latest: Release, patch: Blob?) -> Finding {
-  from patch
-  proved require if patch is some(blob) { is_patch_between(blob.file, source, latest) }
+pub fn Finding.new(source: Release, latest: Release, take patch: (File, List<u8>)?) -> Finding {
+  proved require if patch is some((file, contents)) {
+    file.is_of(contents) and is_patch_between(file, source, latest)
+  }
 
   Finding { source, latest, patch }
 }
@@ -102,12 +105,17 @@ pub fn State.needs_comparison(self, source: Release, latest: Release) -> Bool {
 
 pub fn State.save_comparison(edit self, finding: Finding) {
   claim @latest == old @latest and identical(@releases, old @releases)
+  claim if (old self).needs_comparison(finding.source, finding.latest) {
+    @comparison(finding.source.image.checksum) is some(saved) and saved.patch == finding.patch?.0
+  }
+
+  claim @comparisons.differs_only_at(old @comparisons, finding.source.image.checksum)
   claim if (old self).is_valid() { @is_valid() and @keeps_images_of(old self) }
 
   Finding { source, latest, patch } = finding
   if not @needs_comparison(source, latest) { return }
-  if patch is some(blob) { @add_file(blob) }
-  @comparisons.put(source.image.checksum, Comparison { patch: patch?.file })
+  if patch is some((file, contents)) { @add_file(Blob(file, contents)) }
+  @comparisons.put(source.image.checksum, Comparison { patch: patch?.0 })
 }
 
 // A release's image and map. The map's bytes never leave this module.

@@ -11,7 +11,8 @@ test "a patch isn't saved if the team published while it was being made" {
   var state = State {}
   (first, second) = (published(edit state, "first", "map"), published(edit state, "second", "map"))
   _ = published(edit state, each("first", "second", "third"), "another map")
-  state.save_comparison(Finding(first, second, blob(:patch, "stale")))
+  stale = (files.describe(:patch, "stale"), copy "stale".bytes)
+  state.save_comparison(Finding(first, second, stale))
   expect state.comparison(first.image.checksum) is none
 }
 
