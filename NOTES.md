@@ -13,6 +13,7 @@
 4. My device always has a good image to start from. An update writes only the spare slot, and switches to it only once its checksum is right.
 5. A download that's cut off goes on from the blocks that I have, and a damaged block is never used.
 6. Only the team can publish, and an image that the server has confirmed is never lost or changed.
+7. No reply gives away a map, or the name of a function in one.
 
 ## Other rules
 - Publishing an older image again rolls every device back to it. Publishing an image with another map replaces its map.
