@@ -2,7 +2,7 @@
 import random
 import tasks
 import server/scenarios {
-  close, count_writes_containing, power_loss, start, set_disk_fault, write_bytes,
+  checkpoint, close, count_writes_containing, power_loss, start, set_disk_fault, write_bytes,
 }
 import /share/checksums
 import /share/files
@@ -346,6 +346,17 @@ test "the whole image is offered while there's no room to save a patch" {
     expect ask("device", first) == whole_offer(second.bytes)
     set_disk_fault(:ok)
     expect patched("device", first, ask("device", first)) == second
+  })
+}
+
+test "a fleet that waits for a patch that can't be saved shares one attempt" {
+  with_server(() => {
+    (first, second) = (publish_version(1), publish_version(2))
+    set_disk_fault(:full)
+    since = checkpoint()
+    offers = tasks.map_index(20, i => ask("device {i}", first))
+    expect offers.all(offer => offer == whole_offer(second.bytes))
+    expect since.log_lines().count(line => line.contains("can't make a patch")) == 1
   })
 }
 
