@@ -360,6 +360,34 @@ test "a fleet that waits for a patch that can't be saved shares one attempt" {
   })
 }
 
+// Which of six older images each device has.
+type Older = Size where it < 6
+type Fleet = List<Older> where 1 <= it.size <= 24
+
+test "devices that ask together wait once for each patch, however many need it" (fleet: Fleet) {
+  with_server(() => {
+    images = List.filled_by(7, n => noise(200, 1) + noise(n, 2))
+    for image in images { _ = publish("team", image) }
+
+    // On the slow disk, there's only time for some of the patches before callers are told `busy`.
+    is_full = each(true, false)
+    set_disk_fault(if is_full { :full } else { :slow(10s) })
+    since = checkpoint()
+    offers = tasks.map_index(
+      fleet.size,
+      i => write_bytes("device {i}", "OFFER {sum(images[fleet[i]])}\n", 2m).bytes(),
+    )
+
+    for i, offer in offers {
+      expect offer == offers[fleet.find(fleet[i]) else panic("it's in the fleet")]
+      if is_full { expect offer == "{whole_offer(images[6])}\n" }
+    }
+
+    failures = since.log_lines().count(line => line.contains("can't make a patch"))
+    expect failures == if is_full { Set.of(fleet).size } else { 0 }
+  })
+}
+
 test "devices that ask while the team publishes leave no stale patch behind" {
   with_server(() => {
     (first, second) = (publish_version(1), publish_version(2))
