@@ -24,7 +24,7 @@
 - If a patch is exactly as large as the image, the image is sent.
 - A device that lacks its field table fetches all of it before a patch, even for a tiny change. One that has just been given a whole image lacks it.
 - If the server lacks the memory to make a patch, can't save it, or finds that an image or its fields no longer match their checksums, it logs that and offers the whole image.
-- The server makes one patch at a time. A caller that has waited 45 s for its turn is told `busy`.
+- The server makes one patch at a time. Callers that are waiting for the same patch share one attempt at it, and if that fails, the next caller causes another. A caller that has waited 45 s for its patch is told `busy`.
 - Functions are matched by name, then by body, and what's left by searching for runs of the same bytes. Functions that share a name are paired in order.
 - An address that points outside all the moved code and data is predicted to stay the same.
 - An image can't be empty.

@@ -11,6 +11,7 @@ import server/config
 import server/listener
 import server/saved_state
 import server/saved_state_disk
+import server/work_queue
 import /share/files
 import ./offers
 import ./publishing
@@ -41,6 +42,7 @@ fn run_listener(address: net.Address, tokens: config.Tokens) {
     port => Console.line("listening on {address.line_with_port(port)}"),
     connection => talk.handle_connection(edit connection, tokens),
     talk.send_goodbye,
+    background: offers.make_comparisons,
   )
   if not has_listened { tasks.quit(1) }
 }
@@ -49,7 +51,8 @@ fn main() {
   system.private_file_modes()  // so that this machine's other users can't read what it saves
   options = cli.read<Options>("server")
   tokens = config.tokens_from_env("TOKENS")
-  with saved_state.Store = saved_state_disk.open(database, store_options) {
+  with saved_state.Store = saved_state_disk.open(database, store_options),
+      offers.Comparisons = work_queue.new(system.no_limit) {
     database.upkeep().run(() => run_listener(options.listen, tokens))
   }
 }

@@ -2,7 +2,8 @@
 import random
 import tasks
 import server/scenarios {
-  checkpoint, close, count_writes_containing, power_loss, start, set_disk_fault, write_bytes,
+  checkpoint, close, count_writes_containing, DiskFault, power_loss, start, set_disk_fault,
+  write_bytes,
 }
 import /share/checksums
 import /share/files
@@ -349,41 +350,58 @@ test "the whole image is offered while there's no room to save a patch" {
   })
 }
 
-test "a fleet that waits for a patch that can't be saved shares one attempt" {
-  with_server(() => {
-    (first, second) = (publish_version(1), publish_version(2))
-    set_disk_fault(:full)
-    since = checkpoint()
-    offers = tasks.map_index(20, i => ask("device {i}", first))
-    expect offers.all(offer => offer == whole_offer(second.bytes))
-    expect since.log_lines().count(line => line.contains("can't make a patch")) == 1
-  })
-}
-
 // Which of six older images each device has.
 type Older = Size where it < 6
 type Fleet = List<Older> where 1 <= it.size <= 24
 
+fn numbered_image(number: Size) -> List<u8> { noise(200, 1) + noise(number, 2) }
+
+const latest_number = 7
+
+// Returns the fleet's offers, and how many attempts at a patch failed. Work takes no time in a
+// scene, so a slow save of someone else's patch keeps the devices waiting until all have asked.
+fn ask_together(fleet: [Older], then: DiskFault) -> (List<Text>, Int) {
+  for number in 0..=latest_number { _ = publish("team", numbered_image(number)) }
+  set_disk_fault(:slow(5s))
+  since = checkpoint()
+  (_, offers, _) = tasks.all(
+    () => wait_for_offer("someone else", 6),
+    () => {
+      _ = tasks.sleep(1s)
+      tasks.map_index(fleet.size, i => wait_for_offer("device {i}", fleet[i]))
+    },
+    () => {
+      _ = tasks.sleep(2s)
+      set_disk_fault(then)
+    },
+  )
+
+  (offers, since.log_lines().count(line => line.contains("can't make a patch")))
+}
+
+fn wait_for_offer(connection: Str, number: Size) -> Text {
+  reply = write_bytes(connection, "OFFER {sum(numbered_image(number))}\n", 2m)
+  reply.bytes().utf8_lossy().trim_end()
+}
+
+test "a fleet that waits for a patch that can't be saved shares one attempt" {
+  with_server(() => {
+    (offers, failures) = ask_together(List.filled(20, Older(0)), :full)
+    expect offers.all(offer => offer == whole_offer(numbered_image(latest_number)))
+    expect failures == 1
+  })
+}
+
 test "devices that ask together wait once for each patch, however many need it" (fleet: Fleet) {
   with_server(() => {
-    images = List.filled_by(7, n => noise(200, 1) + noise(n, 2))
-    for image in images { _ = publish("team", image) }
-
     // On the slow disk, there's only time for some of the patches before callers are told `busy`.
     is_full = each(true, false)
-    set_disk_fault(if is_full { :full } else { :slow(10s) })
-    since = checkpoint()
-    offers = tasks.map_index(
-      fleet.size,
-      i => write_bytes("device {i}", "OFFER {sum(images[fleet[i]])}\n", 2m).bytes(),
-    )
-
+    (offers, failures) = ask_together(fleet, if is_full { :full } else { :slow(10s) })
     for i, offer in offers {
       expect offer == offers[fleet.find(fleet[i]) else panic("it's in the fleet")]
-      if is_full { expect offer == "{whole_offer(images[6])}\n" }
+      if is_full { expect offer == whole_offer(numbered_image(latest_number)) }
     }
 
-    failures = since.log_lines().count(line => line.contains("can't make a patch"))
     expect failures == if is_full { Set.of(fleet).size } else { 0 }
   })
 }

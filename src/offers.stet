@@ -1,10 +1,11 @@
 // Decides what a device should download. A patch is made when the first device needs it, and saved
 // for the others.
 import cores
+import error
 import tasks
 import server/rules
-import server/slots
 import server/store
+import server/work_queue
 import /share/checksums { Checksum }
 import /share/files { File }
 import /share/patches
@@ -187,18 +188,34 @@ fn next_download(image: File, patch: File?, missing: File?) -> File {
   }
 }
 
-// Comparing takes many times an image's size in memory, so callers take turns. Returns false if it
-// ran out of memory or the store failed, which needn't keep a device from getting the whole image.
+// The comparisons that callers are waiting for. Each is of an older release with the latest.
+pub shared port Comparisons = work_queue.Queue<(Release, Release), Bool>
+
+// Returns false if no patch could be made, which needn't keep a device from getting the whole
+// image. Callers that need the same patch share one attempt, so a failure isn't repeated for each
+// of them.
 fn compare_in_turn(source: Release, latest: Release) -> Bool {
-  slots.run_when_free("comparing", () => 1, max_wait_for_patch, () => {
+  key = [source.image, source.map, latest.image, latest.map]
+    .map(file => checksums.text(file.checksum))
+    .join(" ")
+  tasks.limit_waits(
+    max_wait_for_patch,
+    () => work_queue.call(Comparisons, (source, latest), key),
+  ) catch _ {
+    fail Refusal.busy
+  }
+}
+
+// Comparing takes many times an image's size in memory, so this makes one comparison at a time.
+pub fn make_comparisons() {
+  work_queue.worker(Comparisons, ((source, latest)) => {
     tasks.isolated(() => compare(source, latest)) catch e {
-      if e is Refusal(reason) { fail reason }
       Log.line("can't make a patch, so the whole image is offered: {e}")
       return false
     }
 
     true
-  }) else fail Refusal.busy
+  })
 }
 
 fn compare(source: Release, latest: Release) {
@@ -206,7 +223,8 @@ fn compare(source: Release, latest: Release) {
   if not state.needs_comparison(source, latest) { return }
 
   (before, after) = (load(state, source), load(state, latest))
-  finding = cores.compute(() => make_patch(before, source, after, latest)) else fail Refusal.busy
+  finding = cores.compute(() => make_patch(before, source, after, latest))
+    else fail error.other("the server is stopping")
   database.change(rules.no_caller(), (draft, _) => draft.save_comparison(finding))
 }
 
