@@ -2,8 +2,8 @@
 import random
 import tasks
 import server/scenarios {
-  checkpoint, close, count_writes_containing, DiskFault, power_loss, start, set_disk_fault,
-  write_bytes,
+  checkpoint, close, count_writes_containing, DiskFault, main_host, power_loss, wait, start,
+  set_disk_fault, write_bytes,
 }
 import /share/checksums
 import /share/files
@@ -425,6 +425,37 @@ test "devices that ask while the team publishes leave no stale patch behind" {
     }
 
     expect patched("later", first, ask("later", first))?.bytes == sample.image
+  })
+}
+
+// ## A damaged store
+
+// Changes one byte of the store's copy of a file, while the server is off.
+fn damage_saved(file: [u8]) {
+  wait(10h, jumps: 10)  // By then, the store has moved it from the log to a table's file.
+  power_loss()
+  middle = file[file.size / 2..][..16]
+  damaged = main_host().edit_disk(disk => {
+    for _, edit contents in disk.files {
+      at = contents.find_bytes(middle) else continue
+      contents[at] ^= 1
+      return true
+    }
+
+    false
+  })
+
+  expect damaged
+  start([])
+}
+
+test "a rollback to an image that the disk has damaged isn't confirmed" {
+  with_server(() => {
+    (first, second) = (noise(40_000, 1), noise(40_000, 2))
+    for image in [first, second] { _ = publish("setup", image) }
+    damage_saved(first)
+    expect publish("team", first) == "ERR down"
+    expect fetch("device", send("device", "OFFER {sum("unknown")}\n")) == second
   })
 }
 
