@@ -1,4 +1,5 @@
 // These tests run the real server on a simulated network, disk and clock, and speak its protocol.
+import codec
 import random
 import tasks
 import server/scenarios {
@@ -456,6 +457,42 @@ test "a rollback to an image that the disk has damaged isn't confirmed" {
     damage_saved(first)
     expect publish("team", first) == "ERR down"
     expect fetch("device", send("device", "OFFER {sum("unknown")}\n")) == second
+  })
+}
+
+// A release's image, map and field table. Each is large and random enough for the store to keep it
+// apart from the others, and uncompressed.
+fn scattered_release(seed: Int) -> (List<u8>, Text, List<u8>) {
+  var rng = random.new(seed), map = "", at = 0
+  for _ in 0..6_000 {
+    map.add("rel8 {at}\n")
+    at += 1 + rng.below(15)
+  }
+
+  (image, comment) = (rng.bytes(at), codec.base64(rng.bytes(map.size)))
+  map = "{bare_map}#{comment}\n{map}"
+  (image, map, maps.parse(image, map).image.field_table())
+}
+
+test "whatever the disk has damaged, a release is confirmed exactly if all of it can be read" {
+  with_server(() => {
+    (unrelated, older, latest) = (scattered_release(1), scattered_release(2), scattered_release(3))
+    for (image, map, _) in [unrelated, older, latest] { _ = publish("setup", image, map) }
+
+    // The team may send the latest release again, or roll back, with or without a new map.
+    (image, map, table) = each(older, latest)
+    new_map = each(map, "{map}# a comment\n")
+    damaged = each(image, copy map.bytes, table, unrelated.0)
+    damage_saved(damaged)
+
+    reply = publish("team", image, new_map)
+    offer = send("device", "OFFER {sum("unknown")}\n")
+    if damaged == image or damaged == new_map.bytes or damaged == table {
+      expect reply == "ERR down" and offer == whole_offer(latest.0)
+    } else {
+      expect reply == "PUBLISHED {sum(image)}" and fetch("device", offer) == image
+      expect fetch("device", "DOWNLOAD fields {sum(table)} {table.size} -") == table
+    }
   })
 }
 
