@@ -17,6 +17,7 @@
 
 ## Other rules
 - Publishing an older image again rolls every device back to it. Publishing an image with another map replaces its map.
+- A release is refused with `down` if the server has one of its files already, and the disk has damaged that. Publishing doesn't mend a damaged store, which has to be restored from a backup.
 - Images are kept for good, so a device with any of them can be patched straight to the latest.
 - A patch is removed when a later release is published. A device that was fetching it is told `missing`, and its next run gets a new offer.
 - An update is one run of a device, on one connection. If a release after its field table would take it past the size of the whole image, it's told `missing` too.

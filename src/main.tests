@@ -1,6 +1,7 @@
 // These tests run the real server on a simulated network, disk and clock, and speak its protocol.
 import codec
 import random
+import sim
 import tasks
 import server/scenarios {
   checkpoint, close, count_writes_containing, DiskFault, main_host, power_loss, wait, start,
@@ -433,6 +434,7 @@ test "devices that ask while the team publishes leave no stale patch behind" {
 
 // Changes one byte of the store's copy of a file, while the server is off.
 fn damage_saved(file: [u8]) {
+  sim.allow_panics(1)   // The store ends a damaged read with one, and turns that into a failure.
   wait(10h, jumps: 10)  // By then, the store has moved it from the log to a table's file.
   power_loss()
   middle = file[file.size / 2..][..16]

@@ -1,11 +1,13 @@
 // Checks what the team has uploaded, and saves it.
 import cores
+import tasks
 import server/rules
 import server/saved_state
+import server/store
 import /share/files { Blob, File }
 import /share/maps
 import /share/protocol { Refusal }
-import ./state { database, State }
+import ./state { database, Release, State }
 
 // Returns once the release is safely on disk.
 pub fn publish(image: File, image_bytes: [u8], map: File, map_bytes: [u8]) {
@@ -23,8 +25,9 @@ pub fn publish(image: File, image_bytes: [u8], map: File, map_bytes: [u8]) {
 
   save(Blob(image, image_bytes), Blob(map, map_bytes), Blob(fields, table))
 
-  // The release is out even if this fails, and the next one will finish the job.
-  remove_unused_files() catch e { Log.line("can't remove old patches: {e}") }
+  // The release is out even if this fails, and the next one will try again. The store stops the
+  // task that removes a damaged file, so that mustn't be the one that replies.
+  tasks.isolated(() => remove_unused_files()) catch e { Log.line("can't remove old patches: {e}") }
 }
 
 fn save(image: Blob, map: Blob, fields: Blob) {
@@ -32,6 +35,8 @@ fn save(image: Blob, map: Blob, fields: Blob) {
     saved_state.Database.change returned _ and State.publish(image: image) returned _
   }
 
+  release = Release { image: image.file, map: map.file, fields: fields.file }
+  store.read_state(database.state(), state => state.read_back(release))
   database.change(rules.no_caller(), (state, _) => state.publish(image, map, fields))
 }
 

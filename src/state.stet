@@ -84,6 +84,16 @@ pub fn State.publish(edit self, image: Blob, map: Blob, fields: Blob) {
   @comparisons.clear()
 }
 
+// Reads any of a release's files that are saved already, since `publish` doesn't write those again.
+// The store only notices damage when a block is read, and then it fails the read.
+pub fn State.read_back(self, release: Release) {
+  for file in [release.image, release.map, release.fields] {
+    if @files.has(name_of(file)) and not file.matches(@contents(file)) {
+      panic("a file's blocks make up bytes with its checksum")
+    }
+  }
+}
+
 pub fn State.release(self, image: Checksum) -> Release? {
   claim result == @releases.row(image)
 
