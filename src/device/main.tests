@@ -1,9 +1,10 @@
 // These tests run the real device, and play a server whose link is bad or that misbehaves.
+import file_details
 import random
 import tasks
 import server/scenarios {
-  CommandResult, close, listen_at, read_file, read_file_bytes, run_command, write_bytes, wait,
-  write_file,
+  CommandResult, close, listen_at, main_host, read_file, read_file_bytes, run_command, write_bytes,
+  wait, write_file,
 }
 import /share/files
 
@@ -211,5 +212,14 @@ test "the device is up to date if the team rolls back to its image after a field
     })
 
     expect result.exit_code == 0 and result.stdout.ends_with("up to date\n") and is_unchanged()
+  })
+}
+
+// ## Links in the folder
+
+test "a download isn't written into the active slot through a link" {
+  with_device(() => {
+    main_host().run_function(() => file_details.make_hard_link("flash/a.bin", "flash/download"))
+    interrupt(new_image())  // This expects the active slot to be unchanged.
   })
 }
