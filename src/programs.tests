@@ -1,4 +1,6 @@
 // These tests run the server and its callers together, each on a simulated machine.
+import file_details
+import io
 import tasks
 import server/scenarios { CommandResult, host }
 import /share/checksums
@@ -133,6 +135,40 @@ test "two updates at once on one device leave its old image in the spare slot" {
     fetched = simulate(only: [], () => tasks.map_index(2, _ => downloads().join(" ")))
     expect fetched.sorted() == ["", "fields patch"]
     expect running() == second and slot("a") == first
+  })
+}
+
+const flash_files: List<Text> = ["a.bin", "b.bin", "a.fields", "b.fields", "active", "download"]
+
+test "whichever two of a device's files are linked, an update leaves the active slot alone" {
+  with_programs(() => {
+    (first, second) = (release(1, function_count: 8), release(2, function_count: 8))
+    (link, target, is_hard) = (each(flash_files), each(flash_files), each(true, false))
+    if link == target or [link, target].sorted() == ["a.bin", "active"] { return }
+
+    // If one of the two is the active slot or names it, both have its contents.
+    laptop = host("laptop")
+    laptop.write_file("flash/a.bin", first)
+    laptop.write_file("flash/active", "a\n")
+    laptop.run_function(() => {
+      flash = io.Folder.open_to_edit("flash")
+      if flash.exists(link) { flash.rename(link, target) }
+      if not flash.exists(target) { flash.save(target, "") }
+      if is_hard {
+        file_details.make_hard_link_in(flash, target, link)
+      } else {
+        file_details.make_symlink_below(flash, link, target)
+      }
+    })
+
+    // A symbolic link may stop the update, but a file's second name doesn't.
+    result = update()
+    expect laptop.run_function(() => io.read("flash/a.bin")) == first
+    if result.exit_code == 0 {
+      expect running() == second
+    } else {
+      expect not is_hard and laptop.run_function(() => io.read("flash/active")) == "a\n"
+    }
   })
 }
 
