@@ -33,4 +33,5 @@
 - After a field table, a device takes only a patch. If it's offered a second table or a whole image, it exits with 1, and the next run takes that offer.
 - A device asks for a damaged block three times in all. It doesn't reconnect by itself: it exits with 1, and the next run resumes.
 - A device with no file `active` starts from slot a. If that file names no slot, the device refuses to update.
+- A device's folder may be reached through a symbolic link, but an update stops if a file that it needs there is one.
 - A second update of the same device waits up to a minute for the first.

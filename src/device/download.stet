@@ -9,6 +9,7 @@ import io
 import /share/client { Client }
 import /share/files { File }
 import /share/protocol { Request }
+import ./slots { Flash }
 
 const check_size = 4
 
@@ -21,10 +22,10 @@ const max_tries = 3
 // `kept` is how many of the bytes an earlier run had fetched.
 pub data Download { contents: List<u8>, kept: Size }
 
-pub fn fetch(edit server: Client, file: File, journal_path: Path) -> Download {
+pub fn fetch(edit server: Client, file: File, flash: Flash) -> Download {
   claim if succeeds { file.matches(result.contents) }
 
-  journal = io.open_to_write(journal_path)
+  journal = flash.open_journal()
   var blocks = List.filled_by(file.block_count(), index => read_block(journal, file, u32(index)))
   kept = blocks.sum(block => block?.size else 0)
 
@@ -41,7 +42,7 @@ pub fn fetch(edit server: Client, file: File, journal_path: Path) -> Download {
 
   if not file.matches(contents) {
     // Some block is wrong although it passes its check, so none of them can be kept.
-    io.remove(journal_path)
+    flash.discard_journal()
     fail error.other("the download has the wrong checksum")
   }
 

@@ -98,7 +98,7 @@ fn ask(edit server: Client, image: Checksum, table: [u8]?) -> Offer {
 }
 
 fn fetch(flash: Flash, edit server: Client, file: File) -> List<u8> {
-  Download { contents, kept } = download.fetch(edit server, file, flash.journal_path())
+  Download { contents, kept } = download.fetch(edit server, file, flash)
   resumed = if kept > 0 { ", of which {kept} were kept from an earlier try" } else { "" }
   Console.print("downloaded {file.kind.name}: {file.size} bytes{resumed}")
   contents

@@ -1,5 +1,6 @@
 // These tests run the real device, and play a server whose link is bad or that misbehaves.
 import file_details
+import io
 import random
 import tasks
 import server/scenarios {
@@ -221,5 +222,20 @@ test "a download isn't written into the active slot through a link" {
   with_device(() => {
     main_host().run_function(() => file_details.make_hard_link("flash/a.bin", "flash/download"))
     interrupt(new_image())  // This expects the active slot to be unchanged.
+  })
+}
+
+test "a download goes on from blocks that a backup has linked to, and leaves the backup alone" {
+  with_device(() => {
+    image = new_image()
+    interrupt(image)
+    main_host().run_function(() => file_details.make_hard_link("flash/download", "backup"))
+    backup = main_host().run_function(() => io.read("backup"))
+    _ = update_from(() => {
+      expect reply(offer(image)) == requests(image, [2])
+      _ = reply(block(image, 2))
+    })
+
+    expect is_installed(image) and read_file_bytes("backup") == backup
   })
 }

@@ -2,6 +2,7 @@
 // starts from. Beside each slot is the image's field table, which is only a cache: the server sends
 // it again if it's missing or wrong.
 import error
+import file_details
 import io
 import sha256
 import /share/checksums { Checksum }
@@ -12,37 +13,49 @@ pub fn Slot.other(self) -> Slot {
   if self is :a { :b } else { :a }
 }
 
-// Only one update at a time can have the folder open.
-pub unique type Flash { folder: Path, _lock: io.Lock, pub readonly active: Slot }
+// Only one update at a time can have the folder open. An io.Folder follows no symbolic link, which
+// could make the active slot and another file one and the same.
+pub unique type Flash { folder: io.Folder, _lock: io.Lock, pub readonly active: Slot }
 
-pub fn open(folder: Path) -> Flash {
-  io.make_folders(folder)
-  lock = io.lock("{folder}/", wait: 1m)
-  Flash { folder, _lock: lock, active: read_active(folder) }
+pub fn open(path: Path) -> Flash {
+  folder = io.Folder.open_or_create(path)
+  lock = folder.lock(wait: 1m)
+  active = read_active(folder)
+  Flash { folder, _lock: lock, active }
 }
 
 // A device that has never been updated starts from slot a.
-fn read_active(folder: Path) -> Slot {
-  name = io.read_text("{folder}/active") catch io.Error { reason: :missing, .. } { return :a }
+fn read_active(folder: io.Folder) -> Slot {
+  name = folder.read_text("active") catch io.Error { reason: :missing, .. } { return :a }
   Slot.from_name(name.trim()) else fail error.other("the file `active` doesn't name a slot")
 }
 
 // Where the blocks of an unfinished download are kept.
-pub fn Flash.journal_path(self) -> Path { "{@folder}/download" }
+const journal = "download"
 
-pub fn Flash.discard_journal(self) { io.remove(@journal_path()) }
+// This is the only file that's written in place. If it has a second name, which might be a slot's,
+// it's first replaced with a copy.
+pub fn Flash.open_journal(self) -> io.File {
+  if file_details.metadata_in(@folder, journal) is some(file) and file.links > 1 {
+    @folder.save(journal, @folder.read(journal))
+  }
+
+  @folder.open_to_write(journal)
+}
+
+pub fn Flash.discard_journal(self) { @folder.remove(journal) }
 
 // A blank slot is empty.
 pub fn Flash.image(self, slot: Slot) -> List<u8> {
-  io.read("{@folder}/{slot.name}.bin") catch io.Error { reason: :missing, .. } { [] }
+  @folder.read("{slot.name}.bin") catch io.Error { reason: :missing, .. } { [] }
 }
 
 pub fn Flash.field_table(self) -> List<u8>? {
-  io.read("{@folder}/{@active.name}.fields") catch io.Error { reason: :missing, .. } { none }
+  @folder.read("{@active.name}.fields") catch io.Error { reason: :missing, .. } { none }
 }
 
 pub fn Flash.save_field_table(self, slot: Slot, table: [u8]) {
-  io.save("{@folder}/{slot.name}.fields", table)
+  @folder.save("{slot.name}.fields", table)
 }
 
 // Builds the image in the spare slot, and switches to that slot if it reads back as `expected`.
@@ -68,7 +81,7 @@ pub fn Flash.install(self, image: [u8], table: [u8]?, expected: Checksum) {
   @activate(spare)
 }
 
-fn Flash.write_image(self, slot: Slot, image: [u8]) { io.save("{@folder}/{slot.name}.bin", image) }
+fn Flash.write_image(self, slot: Slot, image: [u8]) { @folder.save("{slot.name}.bin", image) }
 
 fn Flash.holds(self, slot: Slot, checksum: Checksum) -> Bool {
   claim if succeeds and result {
@@ -81,4 +94,4 @@ fn Flash.holds(self, slot: Slot, checksum: Checksum) -> Bool {
 }
 
 // This is the one step at which an update takes effect, and a power cut can't leave it half done.
-fn Flash.activate(self, slot: Slot) { io.save("{@folder}/active", "{slot.name}\n") }
+fn Flash.activate(self, slot: Slot) { @folder.save("active", "{slot.name}\n") }
