@@ -15,6 +15,15 @@ pub fn publish(image: File, image_bytes: [u8], map: File, map_bytes: [u8]) {
     any save(saved, _, _) returned _ { saved.file == image }
   }
 
+  // **Maps stay private.** Of the two files that callers can fetch, one is the image, and the other
+  // is the field table of the image and map that were uploaded.
+  claim before save(saved_image, saved_map, table) {
+    saved_image.file == image
+      and saved_map.file == map
+      and maps.parse(image_bytes, map_bytes) returns build
+      and table.contents == build.image.field_table()
+  }
+
   (fields, table) = cores.compute(() => {
     if not image.matches(image_bytes) or not map.matches(map_bytes) { fail Refusal.damaged }
     made = maps.parse(copy image_bytes, map_bytes).image.field_table()
@@ -32,7 +41,7 @@ pub fn publish(image: File, image_bytes: [u8], map: File, map_bytes: [u8]) {
 
 fn save(image: Blob, map: Blob, fields: Blob) {
   claim if succeeds {
-    saved_state.Database.change returned _ and State.publish(image: image) returned _
+    saved_state.Database.change returned _ and State.publish(_, image, map, fields) returned _
   }
 
   release = Release { image: image.file, map: map.file, fields: fields.file }
