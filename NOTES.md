@@ -2,8 +2,11 @@
 
 ## Open questions
 - **How does a device know where its address fields are?** The spec has a patch carry only a movement table and corrections, so the device must know already. It keeps a table of fields beside its image. It downloads that once, before its first patch, and each patch brings it up to date.
-- **What if the team publishes in the middle of an update?** A field table that has been fetched can't be taken back, so the rest of the update may no longer fit under rule 3. The update is then stopped, and the next one begins afresh. That keeps the rule for each update, but over the two the device may fetch more than the image, and it has to be run again.
+- **What if the team publishes in the middle of an update?** A field table that has been fetched can't be taken back, so the rest of the update may no longer fit under rule 3. The update is then stopped, and the next one begins afresh. That keeps the rule for each update, but over the two the device may fetch more than the image, and it has to be run again. Stopping saves no bytes, since the next run fetches the very file that was refused. The alternative is to let such an update finish, as an exception to rule 3.
 - **Should images be signed?** The spec speaks only of checksums, which catch damage but not forgery. Nothing is signed or encrypted, not even the team's token, so use a network that you trust.
+- **How much of a map is secret?** Its functions' names are. But a device needs the base and the fields, so anyone who can connect can fetch those as the field table. Every image can be fetched for good by its checksum, even one that was published by mistake.
+- **Should a repeated release be told from a rollback?** They're the same request. So if a release gets no reply, and is sent again after a colleague's, it rolls the colleague's back. The alternative is for `PUBLISH` to name the release that it replaces.
+- **Should a device update if it can't read its own files?** A missing or wrong image or field table is fetched again, but one that can't be read stops every update until it's removed. The alternative is to treat it as missing.
 - **Is there more than one product?** The spec names none, so a server has one line of firmware, and every device is brought to the image that was published last.
 
 ## Rules that must always hold
@@ -13,7 +16,7 @@
 4. My device always has a good image to start from. An update writes only the spare slot, and switches to it only once its checksum is right.
 5. A download that's cut off goes on from the blocks that I have, and a damaged block is never used.
 6. Only the team can publish, and an image that the server has confirmed is never lost or changed.
-7. No reply gives away a map, or the name of a function in one.
+7. No reply gives away a map's text, or the name of a function in one.
 
 ## Other rules
 - Publishing an older image again rolls every device back to it. Publishing an image with another map replaces its map.
