@@ -1,13 +1,7 @@
 # Notes
 
 ## Open questions
-- **How does a device know where its address fields are?** The spec has a patch carry only a movement table and corrections, so the device must know already. It keeps a table of fields beside its image. It downloads that once, before its first patch, and each patch brings it up to date.
-- **What if the team publishes in the middle of an update?** A field table that has been fetched can't be taken back, so the rest of the update may no longer fit under rule 3. The update is then stopped, and the next one begins afresh. That keeps the rule for each update, but over the two the device may fetch more than the image, and it has to be run again. Stopping saves no bytes, since the next run fetches the very file that was refused. The alternative is to let such an update finish, as an exception to rule 3.
-- **Should images be signed?** The spec speaks only of checksums, which catch damage but not forgery. Nothing is signed or encrypted, not even the team's token, so use a network that you trust.
-- **How much of a map is secret?** Its functions' names are. But a device needs the base and the fields, so anyone who can connect can fetch those as the field table. Every image can be fetched for good by its checksum, even one that was published by mistake.
-- **Should a repeated release be told from a rollback?** They're the same request. So if a release gets no reply, and is sent again after a colleague's, it rolls the colleague's back. The alternative is for `PUBLISH` to name the release that it replaces.
 - **Should a device update if it can't read its own files?** A missing or wrong image or field table is fetched again, but one that can't be read stops every update until it's removed. The alternative is to treat it as missing.
-- **Is there more than one product?** The spec names none, so a server has one line of firmware, and every device is brought to the image that was published last.
 
 ## Rules that must always hold
 1. A patch gives me exactly the new image, even where every prediction is wrong.
@@ -19,11 +13,11 @@
 7. No reply gives away a map's text, or the name of a function in one.
 
 ## Other rules
-- Publishing an older image again rolls every device back to it. Publishing an image with another map replaces its map.
+- Publishing an older image again rolls every device back to it, since a repeated release and a rollback are the same request. Publishing an image with another map replaces its map.
 - A release is refused with `down` if the server has one of its files already, and the disk has damaged that. Publishing doesn't mend a damaged store, which has to be restored from a backup.
 - Images are kept for good, so a device with any of them can be patched straight to the latest.
 - A patch is removed when a later release is published. A device that was fetching it is told `missing`, and its next run gets a new offer.
-- An update is one run of a device, on one connection. If a release after its field table would take it past the size of the whole image, it's told `missing` too.
+- An update is one run of a device, on one connection. If a release after its field table would take it past the size of the whole image, it's told `missing` too, and stops. Rule 3 has no exception, though the next run fetches the file that was refused.
 - Rule 3 counts the sizes of the files in an update, and not the protocol's lines or a damaged block that's sent again.
 - If a patch is exactly as large as the image, the image is sent.
 - A device that lacks its field table fetches all of it before a patch, even for a tiny change. One that has just been given a whole image lacks it.
