@@ -1,3 +1,4 @@
+import random
 import /share/addresses { FieldKind }
 import /share/patches
 import /share/samples
@@ -137,4 +138,55 @@ test "any two builds give moves that make an exact patch" (
 ) {
   _ = exact_patch(assembled(before), assembled(after))
   _ = exact_patch(assembled(before + after), assembled(after + before))
+}
+
+// ## Functions that share a name
+
+fn noise(size: Size, seed: Int) -> List<u8> {
+  var rng = random.new(seed)
+  rng.bytes(size)
+}
+
+// Lays these functions end to end. Each has its code, and then a jump to the start of function 200.
+fn callers(numbers: [Int], code: fn(Int) -> List<u8>, name: fn(Int) -> Text) -> Build {
+  target = numbers[..numbers.find(200) else panic("no target")].sum(number => code(number).size + 4)
+  var image = List<u8>(), map = "base 0x1000\n"
+  for number in numbers {
+    body = code(number)
+    map.add("function {name(number)} {image.size} {body.size + 4}\n")
+    image.extend(body)
+    map.add("rel32 {image.size}\n")
+    image.put_le32(u32.wrap(target - (image.size + 4)))
+  }
+
+  maps.parse(image, map)
+}
+
+fn numbered(first: Int, last: Int) -> List<Int> { List.filled_by(last - first + 1, i => first + i) }
+
+// The size of the patch from functions 1 to 400 to these, where 200 gains `added` in its middle.
+fn patch_size(numbers: [Int], added: [u8], name: fn(Int) -> Text) -> Size {
+  before = callers(numbered(1, 400), number => noise(60, number), name)
+  after = callers(numbers, number => {
+    code = noise(60, number)
+    if number == 200 { concat([code[..30], added, code[30..]]) } else { code }
+  }, name)
+
+  exact_patch(before, after).size
+}
+
+test "400 functions named init take no larger a patch than with a name for each" {
+  (numbers, added, size_apart) = each(
+    (numbered(2, 400), "", 13),
+    (numbered(0, 400), "", 83),
+    (numbered(400, 400) + numbered(1, 399), "more", 29),
+  )
+  expect patch_size(numbers, added, number => "f{number}") == size_apart
+  expect patch_size(numbers, added, _ => "init") <= size_apart
+}
+
+test "400 functions with one name and the same code take an exact patch, smaller than the image" {
+  before = callers(numbered(1, 400), _ => noise(60, 1), _ => "init")
+  after = callers(numbered(2, 400), _ => noise(60, 1), _ => "init")
+  expect exact_patch(before, after).size < after.image.bytes.size
 }
