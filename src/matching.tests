@@ -69,6 +69,12 @@ test "a changed constant is bridged, and an erased function isn't" {
   expect moves_between(before, erased) == [(0, 0, 2), (6, 6, 2)]
 }
 
+test "padding that suits two functions goes with the first, even if that one has changed" {
+  before = maps.parse(copy "abcd..efgh".bytes, "base 0\nfunction a 0 4\nfunction b 6 4")
+  after = maps.parse(copy "aXcd..12..efgh".bytes, "base 0\nfunction a 0 4\nfunction b 10 4")
+  expect moves_between(before, after) == [(0, 0, 6), (6, 10, 4)]
+}
+
 const middle = "the code between the two edits"
 
 test "the code between two edits to a function is found" {
@@ -189,4 +195,111 @@ test "400 functions with one name and the same code take an exact patch, smaller
   before = callers(numbered(1, 400), _ => noise(60, 1), _ => "init")
   after = callers(numbered(2, 400), _ => noise(60, 1), _ => "init")
   expect exact_patch(before, after).size < after.image.bytes.size
+}
+
+// A function's code is a run of one byte, and then four more. Those are a field, or else zeros, so
+// two functions can differ in nothing but their fields' positions or kinds.
+type Ending = zeros | pointer | jump
+
+data Code { byte: Few, size: Few, ending: Ending }
+
+// A field leads to `callee` bytes into the image. The padding after a function matches either side.
+data Routine { name: Text, code: Code, callee: Few, padding: Few }
+
+fn laid_out(routines: [Routine]) -> Build {
+  var image = List<u8>(), map = "base 0x1000\n"
+  for Routine { name, code, callee, padding } in routines {
+    map.add("function {name} {image.size} {code.size + 5}\n")
+    image.grow_by(code.size + 1, code.byte + 1)
+    match code.ending {
+      :zeros => image.put_le32(0)
+      :pointer => {
+        map.add("abs32 {image.size}\n")
+        image.put_le32(0x1000 + u32(callee))
+      }
+      :jump => {
+        map.add("rel32 {image.size}\n")
+        image.put_le32(u32.wrap(callee - (image.size + 4)))
+      }
+    }
+
+    image.grow_by(padding, 0xcc)
+  }
+
+  maps.parse(image, map)
+}
+
+data Drawn { is_init: Bool, code: Code, callee: Few, padding: Few }
+
+fn Drawn.routine(self) -> Routine {
+  Routine {
+    name: if @is_init { "init" } else { "probe" },
+    code: @code,
+    callee: @callee,
+    padding: @padding,
+  }
+}
+
+fn patch_size_between(before: [Routine], after: [Routine]) -> Size {
+  exact_patch(laid_out(before), laid_out(after)).size
+}
+
+fn named_for_code(routines: [Routine]) -> List<Routine> {
+  routines.map(routine => {
+    code = routine.code
+    Routine { ..routine, name: "f{code.byte}{code.size}{code.ending.name}" }
+  })
+}
+
+test "sharing names never enlarges a patch that only adds, removes or reorders functions" (
+  drawn: List<(Drawn, Bool, u8)>,
+) {
+  var all = List<Routine>(), kept = List<Routine>(), placed = List<(u8, Routine)>()
+  for (function, is_kept, place) in drawn {
+    if all.any(other => other.code == function.code) { continue }
+    all.push(function.routine())
+    if is_kept { kept.push(function.routine()) }
+    placed.push((place, function.routine()))
+  }
+
+  reordered = placed.sorted_by(entry => entry.0).map(entry => entry.1)
+  for (before, after) in [(kept, all), (all, kept), (all, reordered)] {
+    expect patch_size_between(before, after)
+      <= patch_size_between(named_for_code(before), named_for_code(after))
+  }
+}
+
+// A plain model of the rule. Each function gets a name that only its partner in `others` can have.
+fn named_for_partner(routines: [Routine], others: [Routine]) -> List<Routine> {
+  var named = List<Routine>(), rest = List<Text>()
+  for index, routine in routines {
+    twins =
+      routines[..index].count(other => other.name == routine.name and other.code == routine.code)
+    if twins < others.count(other => other.name == routine.name and other.code == routine.code) {
+      name = "{routine.name}_{named_for_code([routine])[0].name}_{twins}"
+      named.push(Routine { ..routine, name })
+    } else {
+      named.push(Routine {
+        ..routine,
+        name: "{routine.name}_{rest.count(other => other == routine.name)}",
+      })
+
+      rest.push(routine.name)
+    }
+  }
+
+  named
+}
+
+test "any functions that share a name are paired by their code, and only the rest in order" (
+  removed: List<Drawn>,
+  kept: List<Drawn>,
+  added: List<Drawn>,
+) {
+  before = (removed + kept).map(function => function.routine())
+  after = (kept.reversed() + added).map(function => function.routine())
+  expect moves_between(laid_out(before), laid_out(after)) == moves_between(
+    laid_out(named_for_partner(before, after)),
+    laid_out(named_for_partner(after, before)),
+  )
 }
