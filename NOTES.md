@@ -11,6 +11,7 @@
 5. A download that's cut off goes on from the blocks that I have, and a damaged block is never used.
 6. Only the team can publish, and an image that the server has confirmed is never lost or changed.
 7. No reply gives away a map's text, or the name of a function in one.
+8. If a release only adds, only removes or only reorders functions, and no two have the same code, their sharing names doesn't make my patch larger.
 
 ## Other rules
 - Publishing an older image again rolls every device back to it, since a repeated release and a rollback are the same request. Publishing an image with another map replaces its map.
@@ -23,7 +24,7 @@
 - A device that lacks its field table fetches all of it before a patch, even for a tiny change. One that has just been given a whole image lacks it.
 - If the server lacks the memory to make a patch, can't save it, or finds that an image or its fields no longer match their checksums, it logs that and offers the whole image.
 - The server makes one patch at a time. Callers that are waiting for the same patch share one attempt at it, and if that fails, the next caller causes another. A caller that has waited 45 s for its patch is told `busy`.
-- Functions are matched by name, then by body, and what's left by searching for runs of the same bytes. Functions that share a name are paired in order.
+- Functions are matched by name, then by body, and what's left by searching for runs of the same bytes. Among functions that share a name, those with the same code, apart from what their address fields hold, are paired wherever they lie, and only the rest in order. The same code has the same kinds of field in the same places.
 - An address that points outside all the moved code and data is predicted to stay the same.
 - An image can't be empty.
 - A device switches to the new slot as soon as it has checked it, and leaves the old image in the other.

@@ -6,7 +6,7 @@ import /share/maps { Build, Function, Name }
 import /share/prediction { Move }
 
 // One of the two images. Its fields are blanked, so that code looks the same wherever it's linked.
-type Side { bytes: List<u8>, is_matched: List<Bool> }
+type Side { bytes: List<u8>, marks: [u8], is_matched: List<Bool> }
 
 // No byte on either side is in two moves.
 type Matcher { before: Side, after: Side, moves: List<Move> = [] }
@@ -14,7 +14,11 @@ type Matcher { before: Side, after: Side, moves: List<Move> = [] }
 // Returns moves that are inside both images, in the order of the old one, and don't overlap.
 pub fn find_moves(before: Build, after: Build) -> List<Move> {
   var matcher = Matcher { before: Side.of(before.image), after: Side.of(after.image) }
+  matcher.pair_functions(before.functions, after.functions, :name_and_code)
   matcher.pair_functions(before.functions, after.functions, :name)
+
+  // Earlier moves get first pick of the padding, and that mustn't depend on which pass found them.
+  matcher.moves.sort_by_int(move => move.to)
   matcher.pair_functions(before.functions, after.functions, :body)
   matcher.grow_moves()
   matcher.search()
@@ -27,7 +31,7 @@ fn Side.of(image: Image) -> Side {
     if addresses.kind_with_mark(mark) is some(kind) { bytes[at..at + kind.width].fill(0) }
   }
 
-  Side { bytes, is_matched: List.filled(image.bytes.size, false) }
+  Side { bytes, marks: image.marks, is_matched: List.filled(image.bytes.size, false) }
 }
 
 fn Side.body(self, function: Function) -> [u8] {
@@ -48,19 +52,25 @@ fn Matcher.add(edit self, move: Move) {
 
 // ## Functions
 
-// A function that was renamed is recognized by its body.
-type Likeness = name | body
+// Functions that share a name are told apart by their code, which is a body and the marks of its
+// fields. A function that was renamed is recognized by its body.
+type Likeness = name_and_code | name | body
 
-type Feature = name(Name) | body(List<u8>)
+type Feature = name_and_code(read Name, body: [u8], marks: [u8]) | name(read Name) | body([u8])
 
 fn Side.key(self, function: Function, likeness: Likeness) -> Feature {
   match likeness {
+    :name_and_code => :name_and_code(
+      function.name,
+      @body(function),
+      @marks[function.start..function.start + function.size],
+    )
     :name => :name(function.name)
-    :body => :body(copy @body(function))
+    :body => :body(@body(function))
   }
 }
 
-// Where several functions are alike, as static ones with one name are, they're paired in order.
+// Pairs functions that have no partner yet. Where several are alike, they're paired in order.
 fn Matcher.pair_functions(edit self, before: [Function], after: [Function], likeness: Likeness) {
   var waiting = Map<Feature, List<Size>>()
   for index, function in reverse before {
@@ -68,11 +78,14 @@ fn Matcher.pair_functions(edit self, before: [Function], after: [Function], like
     waiting.get_or_insert(@before.key(function, likeness), []).push(index)
   }
 
-  for function in after {
+  var pairs = List<(Size, Size)>()
+  for index, function in after {
     if not @after.is_free(function.start) { continue }
     edit alike = waiting.get(@after.key(function, likeness)) else continue
-    @match_ends(before[alike.pop() else continue], function)
+    pairs.push((alike.pop() else continue, index))
   }
+
+  for (from, to) in pairs { @match_ends(before[from], after[to]) }
 }
 
 // Matches what's unchanged at each end of a function. The first byte is matched even if it has

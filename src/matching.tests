@@ -52,7 +52,7 @@ test "a function that's rewritten keeps its entry" {
     == [(0, 2, 1)]
 }
 
-test "functions that share a name are paired in order" {
+test "functions that share a name and have all changed are paired in order" {
   before = linked([("init", "abcd"), ("init", "efgh")])
   after = linked([("init", "abXcd"), ("init", "efYgh")])
   expect moves_between(before, after) == [(0, 0, 2), (2, 3, 4), (6, 8, 2)]
