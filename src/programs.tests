@@ -4,6 +4,7 @@ import io
 import tasks
 import server/scenarios { CommandResult, host }
 import /share/checksums
+import /share/maps
 import ./device/main as device
 import ./main as server
 import ./team/main as team
@@ -71,6 +72,10 @@ fn update(machine: Str = "laptop") -> CommandResult {
 fn downloads(machine: Str = "laptop") -> List<Text> {
   result = update(machine)
   expect result.exit_code == 0 and result.stderr == ""
+  kinds_downloaded(result)
+}
+
+fn kinds_downloaded(result: CommandResult) -> List<Text> {
   result.stdout.lines().filter_map(line => Text((try line.strip_prefix("downloaded ")).cut(':').0))
 }
 
@@ -226,5 +231,75 @@ test "whatever fails, the device has its old image or the new one, and a retry f
     expect running() == second or (running() == first and result.exit_code != 0)
     host("laptop").start()
     expect update().exit_code == 0 and running() == second
+  })
+}
+
+// ## Files that a device can't read
+
+// Publishes two releases, and leaves the laptop running the older from slot a, with its table.
+fn two_releases() -> (List<u8>, List<u8>) {
+  first = release(1, function_count: 8)
+  map = host("desk").read_file_bytes("map") else panic("no map")
+  host("laptop").write_file("flash/a.bin", first)
+  host("laptop").write_file("flash/a.fields", maps.parse(first, map).image.field_table())
+  host("laptop").write_file("flash/active", "a\n")
+  (first, release(2, function_count: 8))
+}
+
+// The device reads `active`, its image and its table, and then reads back the spare slot.
+fn update_with_failing_read(number: Int) -> CommandResult {
+  simulate(replay: "error(Fs.read, {number}, failed(other))", () => update())
+}
+
+fn names(result: CommandResult, file: Str) -> Bool { result.stderr.contains("flash/{file}\"") }
+
+test "a device that can't read its field table gets the table and the patch" {
+  with_programs(() => {
+    (first, second) = two_releases()
+    result = update_with_failing_read(3)
+    expect result.exit_code == 0 and names(result, "a.fields")
+    expect kinds_downloaded(result) == ["fields", "patch"]
+    expect running() == second and slot("b") == second and slot("a") == first
+  })
+}
+
+test "a device with a folder in its image's place gets the whole image" {
+  with_programs(() => {
+    (_, second) = two_releases()
+    laptop = host("laptop")
+    laptop.run_function(() => io.remove("flash/a.bin"))
+    laptop.write_file("flash/a.bin/inside", "kept")
+
+    result = update()
+    expect result.exit_code == 0 and names(result, "a.bin")
+    expect kinds_downloaded(result) == ["image"] and running() == second and slot("b") == second
+    expect laptop.run_function(() => io.list_names("flash/a.bin")) == ["inside"]
+    expect laptop.read_file("flash/a.bin/inside") == "kept"
+    expect update() == CommandResult { exit_code: 0, stdout: "up to date\n" }
+  })
+}
+
+test "a device that can't read `active` writes neither slot" {
+  with_programs(() => {
+    (first, _) = two_releases()
+    result = update_with_failing_read(1)
+    expect result.exit_code == 1 and names(result, "active")
+    expect slot("a") == first and slot("b") is none
+  })
+}
+
+test "an update stops if the active image or its table is a symbolic link" {
+  with_programs(() => {
+    (first, _) = two_releases()
+    link = each("a.bin", "a.fields")
+    host("laptop").write_file("flash/b.bin", first)
+    host("laptop").run_function(() => {
+      flash = io.Folder.open_to_edit("flash")
+      flash.remove(link)
+      file_details.make_symlink_below(flash, link, "b.bin")
+    })
+
+    result = update()
+    expect result.exit_code == 1 and names(result, link) and slot("b") == first
   })
 }
