@@ -303,3 +303,80 @@ test "an update stops if the active image or its table is a symbolic link" {
     expect result.exit_code == 1 and names(result, link) and slot("b") == first
   })
 }
+
+type Obstacle = no_access | write_only | folder | pipe
+
+// Keeps the laptop from reading one of its files.
+fn obstruct(file: Str, obstacle: Obstacle) {
+  path: Path = "flash/{file}"
+  host("laptop").run_function(() => {
+    if obstacle is :folder | :pipe { io.remove(path) }
+    match obstacle {
+      :no_access => file_details.chmod(path, 0)
+      :write_only => file_details.chmod(path, 0o200)
+      :folder => io.make_folders("flash/{file}/inside")
+      :pipe => file_details.make_pipe(path, 0o600)
+    }
+  })
+}
+
+// This changes if the file is written or replaced.
+fn stat(file: Str) -> io.Stat? { host("laptop").run_function(() => io.stat("flash/{file}")) }
+
+test "whatever keeps a device from its image or its table, it updates as one that lacks them" {
+  with_programs(() => {
+    (_, second) = two_releases()
+    (unreadable, obstacle) = (each("a.bin", "a.fields", "a.bin a.fields"), each(Obstacle.all))
+    for file in ["a.bin", "a.fields"] {
+      if unreadable.contains(file) {
+        obstruct(file, obstacle)
+      } else {
+        contents = host("laptop").read_file_bytes("flash/{file}") else panic("no {file}")
+        host("lacking").write_file("flash/{file}", contents)
+      }
+    }
+
+    before = (stat("a.bin"), stat("a.fields"))
+    result = update()
+    expect result.exit_code == 0 and result.stdout == update("lacking").stdout
+    expect flash_files.filter(file => names(result, file)).join(" ") == unreadable
+    expect running() == second and (stat("a.bin"), stat("a.fields")) == before
+    expect update() == CommandResult { exit_code: 0, stdout: "up to date\n" }
+  })
+}
+
+test "whichever read fails, an update only stops if it was of `active` or of the new image" {
+  with_programs(() => {
+    (first, second) = two_releases()
+    (number, file) = each((1, "active"), (2, "a.bin"), (3, "a.fields"), (4, "b.bin"))
+    result = update_with_failing_read(number)
+    stops = file is "active" | "b.bin"
+    expect result.exit_code == Int(stops) and names(result, file) and slot("a") == first
+    expect running() == if stops { first } else { second }
+  })
+}
+
+test "an update stops at a file that it can't write" {
+  with_programs(() => {
+    (first, _) = two_releases()
+    file = each("a.fields", "b.bin", "b.fields", "download")
+    host("laptop").write_file("flash/{file}", "stale")
+    host("laptop").run_function(() => file_details.chmod("flash/{file}", 0o400))
+    result = update()
+    expect result.exit_code == 1 and names(result, file) and running() == first
+  })
+}
+
+test "whatever else fails, a device that can't read a file never writes its active image" {
+  with_programs(() => {
+    (_, second) = two_releases()
+    obstruct(each("a.bin", "a.fields"), :write_only)
+    before = stat("a.bin")
+    result = simulate(() => update())
+
+    expect stat("a.bin") == before
+    has_switched = host("laptop").read_file("flash/active") != "a\n"
+    expect if has_switched { running() == second } else { result.exit_code != 0 }
+    expect update().exit_code == 0 and running() == second
+  })
+}

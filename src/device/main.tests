@@ -239,3 +239,74 @@ test "a download goes on from blocks that a backup has linked to, and leaves the
     expect is_installed(image) and read_file_bytes("backup") == backup
   })
 }
+
+// ## Files that can't be read
+
+fn set_mode(file: Str, mode: Int) {
+  main_host().run_function(() => file_details.chmod("flash/{file}", mode))
+}
+
+test "a device that can't read its field table keeps both of its downloads when it's cut off" {
+  with_device(() => {
+    write_file("flash/a.fields", "table")
+    set_mode("a.fields", each(0, 0o200))
+    patch = new_image()
+    table_offer = "DOWNLOAD fields {sum("table")} 5 {sum("new")}\n"
+    patch_offer = "DOWNLOAD patch {sum(patch)} {patch.size} {sum("new")}\n"
+    _ = update_from(() => {
+      _ = reply(table_offer)
+      _ = reply(block("table", 0))
+      _ = reply(patch_offer)
+      _ = reply(block(patch, 0) + block(patch, 1))
+    })
+
+    _ = update_from(() => {
+      expect reply(table_offer) == "OFFER {sum(old_image)} {sum("table")}\n"
+      expect reply(patch_offer) == "BLOCK patch {sum(patch)} 2\n"
+    })
+  })
+}
+
+test "a block that can't be read from the device's disk is fetched again" {
+  with_device(() => {
+    (image, index) = (new_image(), each(u32(0), u32(1)))
+    interrupt(image)
+    result = simulate(
+      replay: "error(Disk.read_at, {index + 1}, failed(other))",
+      () => update_from(() => {
+        expect reply(offer(image)) == requests(image, [index, 2])
+        _ = reply(block(image, index) + block(image, 2))
+      }),
+    )
+
+    expect result.stderr.contains("flash/download") and is_installed(image)
+  })
+}
+
+test "a download that has a second name and can't be read is begun afresh" {
+  with_device(() => {
+    main_host().run_function(() => file_details.make_hard_link("flash/a.bin", "flash/download"))
+
+    // The device reads it after `active`, its image and its table.
+    result = simulate(replay: "error(Fs.read, 4, failed(other))", () => update_from(() => {
+      _ = reply(offer("new"))
+      _ = reply(block("new", 0))
+    }))
+
+    expect result.stderr.contains("flash/download") and is_installed("new")
+    expect read_file("flash/a.bin") == old_image
+  })
+}
+
+test "the device doesn't switch to a slot that it can't read back, whatever it was promised" {
+  with_device(() => {
+    write_file("flash/b.bin", "older")
+    set_mode("b.bin", 0o200)
+    result = update_from(() => {
+      _ = reply("DOWNLOAD image {sum("new")} 3 {sum(each("new", ""))}\n")
+      _ = reply(block("new", 0))
+    })
+
+    expect result.exit_code == 1 and result.stderr.contains("flash/b.bin") and is_unchanged()
+  })
+}
