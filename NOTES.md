@@ -1,13 +1,13 @@
 # Notes
 
 ## Open questions
-- **Should a device update if it can't read its own files?** A missing or wrong image or field table is fetched again, but one that can't be read stops every update until it's removed. The alternative is to treat it as missing.
+- **May a device remove a file that it can't write?** A folder or a file with no permissions in place of a.bin or a.fields doesn't stop the update that leaves slot a. But the next one has to write there, and stops until someone removes it. So does an a.bin that can be written but not read back. The alternative is to clear the spare slot first, whatever is in it.
 
 ## Rules that must always hold
 1. A patch gives me exactly the new image, even where every prediction is wrong.
 2. An address or a jump that no longer fits its field is never wrapped or cut short.
 3. An update never takes more bytes than the whole image, and I get the whole image if the server doesn't know mine.
-4. My device always has a good image to start from. An update writes only the spare slot, and switches to it only once its checksum is right.
+4. My device always has a good image to start from. An update writes only the spare slot, and switches to it only once its checksum is right. That holds even if it can't read its image or its field table.
 5. A download that's cut off goes on from the blocks that I have, and a damaged block is never used.
 6. Only the team can publish, and an image that the server has confirmed is never lost or changed.
 7. No reply gives away a map's text, or the name of a function in one.
@@ -30,6 +30,9 @@
 - A device switches to the new slot as soon as it has checked it, and leaves the old image in the other.
 - After a field table, a device takes only a patch. If it's offered a second table or a whole image, it exits with 1, and the next run takes that offer.
 - A device asks for a damaged block three times in all. It doesn't reconnect by itself: it exits with 1, and the next run resumes.
-- A device with no file `active` starts from slot a. If that file names no slot, the device refuses to update.
+- A device with no file `active` starts from slot a. If that file can't be read or names no slot, the device refuses to update.
+- An active image or its field table that can't be read counts as missing, whatever the cause, unless it's a symbolic link. The device names it on standard error, and exits with 0 if the update succeeds.
+- The device doesn't try to replace an active slot's field table that it can't read. It keeps the one that it fetched in `download.fields` until the update is done, so that the patch can resume.
+- An update stops at a file that it can't write, and at a spare slot that it can't read back.
 - A device's folder may be reached through a symbolic link, but an update stops if a file that it needs there is one.
 - A second update of the same device waits up to a minute for the first.

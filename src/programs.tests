@@ -341,6 +341,7 @@ test "whatever keeps a device from its image or its table, it updates as one tha
     expect result.exit_code == 0 and result.stdout == update("lacking").stdout
     expect flash_files.filter(file => names(result, file)).join(" ") == unreadable
     expect running() == second and (stat("a.bin"), stat("a.fields")) == before
+    expect stat("download") is none and stat("download.fields") is none
     expect update() == CommandResult { exit_code: 0, stdout: "up to date\n" }
   })
 }

@@ -9,7 +9,7 @@ import io
 import /share/client { Client }
 import /share/files { File }
 import /share/protocol { Request }
-import ./slots { Flash }
+import ./slots { Flash, Journal }
 
 const check_size = 4
 
@@ -22,10 +22,10 @@ const max_tries = 3
 // `kept` is how many of the bytes an earlier run had fetched.
 pub data Download { contents: List<u8>, kept: Size }
 
-pub fn fetch(edit server: Client, file: File, flash: Flash) -> Download {
+pub fn fetch(edit server: Client, file: File, flash: Flash, kept_in: Journal) -> Download {
   claim if succeeds { file.matches(result.contents) }
 
-  journal = flash.open_journal()
+  journal = flash.open_journal(kept_in)
   var blocks = List.filled_by(file.block_count(), index => read_block(journal, file, u32(index)))
   kept = blocks.sum(block => block?.size else 0)
 
@@ -42,7 +42,7 @@ pub fn fetch(edit server: Client, file: File, flash: Flash) -> Download {
 
   if not file.matches(contents) {
     // Some block is wrong although it passes its check, so none of them can be kept.
-    flash.discard_journal()
+    flash.discard_journal(kept_in)
     fail error.other("the download has the wrong checksum")
   }
 

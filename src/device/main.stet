@@ -8,7 +8,7 @@ import /share/files { File }
 import /share/patches
 import /share/protocol { Offer }
 import ./download { Download }
-import ./slots { Flash }
+import ./slots { Flash, Journal }
 
 // Nothing writes an image or switches slots but Flash.install, whose claims say when it may.
 claim never uses slots.Flash.write_image except [slots.Flash.install]
@@ -35,8 +35,8 @@ Options is cli.Cli { flash as "FLASH" }
 fn update(flash: Flash, edit server: Client) {
   // **One file, or a field table and then a patch,** whatever the server offers.
   claim download.fetch.calls.size <= 2
-  claim before download.fetch(_, file, _) {
-    every download.fetch(_, earlier, _) returned _ {
+  claim before download.fetch(_, file, _, _) {
+    every download.fetch(_, earlier, _, _) returned _ {
       earlier.kind is :fields and file.kind is :patch
     }
   }
@@ -60,15 +60,22 @@ fn update(flash: Flash, edit server: Client) {
     }
   }
 
-  image = flash.image(flash.active)
+  image = flash.active_image()
   checksum = checksums.of(image)
-  var table = flash.field_table()
+  stored = flash.field_table()
+  is_table_unreadable = stored is :unreadable
+  var table = stored.contents()
   var offer = ask(edit server, checksum, table)
   if offer is :download(file, _) and file.kind is :fields {
-    fields = fetch(flash, edit server, file)
-    flash.save_field_table(flash.active, fields)
-    flash.discard_journal()
-    table = fields
+    if is_table_unreadable {
+      // Its file may be no easier to write, and a new one would keep its permissions.
+      table = fetch(flash, edit server, file, :stand_in)
+    } else {
+      fields = fetch(flash, edit server, file)
+      flash.save_field_table(flash.active, fields)
+      flash.discard_journal(:usual)
+      table = fields
+    }
 
     offer = ask(edit server, checksum, table)
     if offer is :download(next, _) and next.kind is not :patch {
@@ -87,7 +94,7 @@ fn update(flash: Flash, edit server: Client) {
     :fields | :map => fail client.unexpected_reply()
   }
 
-  flash.discard_journal()
+  for journal in Journal.all { flash.discard_journal(journal) }
   Console.print("slot {flash.active.other().name} is now active, with {checksums.text(latest)}")
 }
 
@@ -97,8 +104,8 @@ fn ask(edit server: Client, image: Checksum, table: [u8]?) -> Offer {
   offer
 }
 
-fn fetch(flash: Flash, edit server: Client, file: File) -> List<u8> {
-  Download { contents, kept } = download.fetch(edit server, file, flash)
+fn fetch(flash: Flash, edit server: Client, file: File, kept_in: Journal = :usual) -> List<u8> {
+  Download { contents, kept } = download.fetch(edit server, file, flash, kept_in)
   resumed = if kept > 0 { ", of which {kept} were kept from an earlier try" } else { "" }
   Console.print("downloaded {file.kind.name}: {file.size} bytes{resumed}")
   contents

@@ -267,6 +267,21 @@ test "a device that can't read its field table keeps both of its downloads when 
   })
 }
 
+test "a table's stand-in isn't written into the active slot through a link" {
+  with_device(() => {
+    write_file("flash/a.fields", "table")
+    set_mode("a.fields", 0)
+    main_host()
+      .run_function(() => file_details.make_hard_link("flash/a.bin", "flash/download.fields"))
+    _ = update_from(() => {
+      _ = reply("DOWNLOAD fields {sum("table")} 5 {sum("new")}\n")
+      expect reply(block("table", 0)) == "OFFER {sum(old_image)} {sum("table")}\n"
+    })
+
+    expect is_unchanged()
+  })
+}
+
 test "a block that can't be read from the device's disk is fetched again" {
   with_device(() => {
     (image, index) = (new_image(), each(u32(0), u32(1)))

@@ -1,6 +1,6 @@
 // A device's flash, as a folder. a.bin and b.bin are its slots, and `active` names the one that it
 // starts from. Beside each slot is the image's field table, which is only a cache: the server sends
-// it again if it's missing or wrong.
+// it again if it's missing, wrong or can't be read.
 import error
 import file_details
 import io
@@ -30,29 +30,50 @@ fn read_active(folder: io.Folder) -> Slot {
   Slot.from_name(name.trim()) else fail error.other("the file `active` doesn't name a slot")
 }
 
-// Where the blocks of an unfinished download are kept.
-const journal = "download"
+// Where the blocks of an unfinished download are kept. `stand_in` is for a field table whose own
+// file can't be read, so that it outlasts a run that's cut off during the patch.
+pub table Journal | file_name: Str {
+  usual           | "download"
+  stand_in        | "download.fields"
+}
 
-// This is the only file that's written in place. If it has a second name, which might be a slot's,
-// it's first replaced with a copy.
-pub fn Flash.open_journal(self) -> io.File {
-  if file_details.metadata_in(@folder, journal) is some(file) and file.links > 1 {
-    @folder.save(journal, @folder.read(journal))
+// A journal is the only kind of file that's written in place. If it has a second name, which might
+// be a slot's, it's first replaced with a copy.
+pub fn Flash.open_journal(self, journal: Journal) -> io.File {
+  name = journal.file_name
+  if file_details.metadata_in(@folder, name) is some(file) and file.links > 1 {
+    @folder.save(name, @folder.read(name))
   }
 
-  @folder.open_to_write(journal)
+  @folder.open_to_write(name)
 }
 
-pub fn Flash.discard_journal(self) { @folder.remove(journal) }
+pub fn Flash.discard_journal(self, journal: Journal) { @folder.remove(journal.file_name) }
 
-// A blank slot is empty.
-pub fn Flash.image(self, slot: Slot) -> List<u8> {
-  @folder.read("{slot.name}.bin") catch io.Error { reason: :missing, .. } { [] }
+// What the device finds of a file that the server can send again.
+pub type Stored = found(List<u8>) | missing | unreadable
+
+pub fn Stored.contents(take self) -> List<u8>? {
+  if take self is :found(contents) { contents } else { none }
 }
 
-pub fn Flash.field_table(self) -> List<u8>? {
-  @folder.read("{@active.name}.fields") catch io.Error { reason: :missing, .. } { none }
+fn Flash.look_for(self, name: Str) -> Stored {
+  :found(@folder.read(name)) catch e {
+    match e.reason {
+      :missing => :missing
+      :link | :canceled => fail e
+      else => {
+        Log.line("treating a file that can't be read as missing: {e}")
+        :unreadable
+      }
+    }
+  }
 }
+
+// A slot that's blank or can't be read is empty, which no published image is.
+pub fn Flash.active_image(self) -> List<u8> { @look_for("{@active.name}.bin").contents() else [] }
+
+pub fn Flash.field_table(self) -> Stored { @look_for("{@active.name}.fields") }
 
 pub fn Flash.save_field_table(self, slot: Slot, table: [u8]) {
   @folder.save("{slot.name}.fields", table)
@@ -83,14 +104,16 @@ pub fn Flash.install(self, image: [u8], table: [u8]?, expected: Checksum) {
 
 fn Flash.write_image(self, slot: Slot, image: [u8]) { @folder.save("{slot.name}.bin", image) }
 
+fn Flash.read_back(self, slot: Slot) -> List<u8> { @folder.read("{slot.name}.bin") }
+
 fn Flash.holds(self, slot: Slot, checksum: Checksum) -> Bool {
   claim if succeeds and result {
-    any Flash.image(_, read) returned contents {
+    any Flash.read_back(_, read) returned contents {
       read == slot and sha256.sha256(contents) == checksum
     }
   }
 
-  checksums.of(@image(slot)) == checksum
+  checksums.of(@read_back(slot)) == checksum
 }
 
 // This is the one step at which an update takes effect, and a power cut can't leave it half done.
