@@ -33,6 +33,7 @@
 - A device with no file `active` starts from slot a. If that file can't be read or names no slot, the device refuses to update.
 - An active image or its field table that can't be read counts as missing, whatever the cause, unless it's a symbolic link. The device names it on standard error, and exits with 0 if the update succeeds.
 - The device doesn't try to replace an active slot's field table that it can't read. It keeps the one that it fetched in `download.fields` until the update is done, so that the patch can resume.
+- A block of an unfinished download that can't be read back is fetched again.
 - An update stops at a file that it can't write, and at a spare slot that it can't read back.
 - A device's folder may be reached through a symbolic link, but an update stops if a file that it needs there is one.
 - A second update of the same device waits up to a minute for the first.

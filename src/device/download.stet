@@ -2,8 +2,8 @@
 // there.
 //
 // The journal has a place for each block, which holds its check and then its bytes. A block counts
-// only if it passes its check. So a write that was torn, or a block that's left from another
-// download, is just fetched again.
+// only if it passes its check. So a write that was torn, or a block that can't be read or is left
+// from another download, is just fetched again.
 import error
 import io
 import /share/client { Client }
@@ -80,7 +80,12 @@ fn fetch_batch(
 }
 
 fn read_block(journal: io.File, file: File, index: u32) -> List<u8>? {
-  record = try journal.read_exact(place_of(index), check_size + file.size_of_block(index))
+  found = journal.read_exact(place_of(index), check_size + file.size_of_block(index)) catch e {
+    Log.line("treating a block that can't be read as missing: {e}")
+    none
+  }
+
+  record = try found
   block = record[check_size..]
   if record.le32(0) == files.block_check(file.checksum, index, block) { copy block } else { none }
 }

@@ -38,11 +38,11 @@ pub table Journal | file_name: Str {
 }
 
 // A journal is the only kind of file that's written in place. If it has a second name, which might
-// be a slot's, it's first replaced with a copy.
+// be a slot's, it's first replaced with a copy, or an empty one if it can't be read.
 pub fn Flash.open_journal(self, journal: Journal) -> io.File {
   name = journal.file_name
   if file_details.metadata_in(@folder, name) is some(file) and file.links > 1 {
-    @folder.save(name, @folder.read(name))
+    @folder.save(name, @look_for(name).contents() else [])
   }
 
   @folder.open_to_write(name)
