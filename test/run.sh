@@ -83,8 +83,16 @@ cp -r workstation unlucky
 update unlucky image large2
 stop_server
 start_server
+cp -r workstation no_image
+cp -r workstation no_table
 update workstation "fields patch" large2
 expect_patch_under workstation 1000
+
+echo "A device updates though a folder is in the place of its image, or of its field table."
+rm no_image/b.bin
+mkdir no_image/b.bin no_table/b.fields
+update no_image image large2
+update no_table "fields patch" large2
 
 echo "An image that has nothing in common with the last is sent whole."
 head -c "$limit" /dev/urandom > noise.bin
