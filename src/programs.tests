@@ -234,6 +234,20 @@ test "whatever fails, the device has its old image or the new one, and a retry f
   })
 }
 
+test "a device that says it's up to date still is after a power cut, whichever sync had failed" {
+  with_programs(() => {
+    host("laptop").write_file("flash/a.bin", release(1, function_count: 8))
+    second = release(2, function_count: 8)
+    host("laptop").set_disk_fault(:error_after(each(0..20)))
+    _ = update()
+    host("laptop").set_disk_fault(:ok)
+
+    expect update().exit_code == 0
+    host("laptop").power_loss()
+    expect running() == second
+  })
+}
+
 // ## Files that a device can't read
 
 // Publishes two releases, and leaves the laptop running the older from slot a, with its table.
