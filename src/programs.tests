@@ -196,7 +196,7 @@ test "an update that the team overtakes takes no more than the image that it's f
 
     // Each of the device's syncs takes a second, so the release comes between each pair of steps.
     host("laptop").set_disk_fault(:slow(1s))
-    delay = 500ms + 1s * each(0..10)
+    delay = 500ms + 1s * each(0..11)
     (result, _) = tasks.all(
       () => update(),
       () => {
@@ -383,6 +383,7 @@ test "an update stops at a file that it can't write" {
 }
 
 test "whatever else fails, a device that can't read a file never writes its active image" {
+  set_time_limit(120s)
   with_programs(() => {
     (_, second) = two_releases()
     obstruct(each("a.bin", "a.fields"), :write_only)

@@ -20,6 +20,7 @@ pub unique type Flash { folder: io.Folder, _lock: io.Lock, pub readonly active: 
 pub fn open(path: Path) -> Flash {
   folder = io.Folder.open_or_create(path)
   lock = folder.lock(wait: 1m)
+  folder.sync()  // An earlier run may have switched slots, and stopped before that was durable.
   active = read_active(folder)
   Flash { folder, _lock: lock, active }
 }
