@@ -1,26 +1,33 @@
 # Notes
 
 ## Open questions
-- **May a device remove a file that it can't write?** A folder or a file with no permissions in place of a.bin or a.fields doesn't stop the update that leaves slot a. But the next one has to write there, and stops until someone removes it. So does an a.bin that can be written but not read back. The alternative is to clear the spare slot first, whatever is in it.
+- **Should a plain download that was cut off be finished plain, once the server has a packed copy?** That can happen after the server couldn't pack the file, or when a device first learns to say `gzip`. It's then offered the packed file, as the ticket says, and begins that afresh, as it does whenever its offer changes. To prefer the blocks that it has, it would have to tell the server of them.
 
 ## Rules that must always hold
 1. A patch gives me exactly the new image, even where every prediction is wrong.
 2. An address or a jump that no longer fits its field is never wrapped or cut short.
-3. An update never takes more bytes than the whole image, and I get the whole image if the server doesn't know mine.
+3. An update never takes more bytes than the whole image as it would be sent to me, packed or plain, and I get the whole image if the server doesn't know mine.
 4. My device always has a good image to start from. An update writes only the spare slot, and switches to it only once its checksum is right. That holds even if it can't read its image or its field table.
 5. A download that's cut off goes on from the blocks that I have, and a damaged block is never used.
 6. Only the team can publish, and an image that the server has confirmed is never lost or changed.
 7. No reply gives away a map's text, or the name of a function in one.
 8. If a release only adds, only removes or only reorders functions, and no two have the same code, their sharing names doesn't make my patch larger.
+9. Saying `gzip` never makes my update take more bytes, and I end up with exactly the same image.
+10. A device that doesn't say `gzip` is never offered a packed file, whatever other devices have asked for.
 
 ## Other rules
 - Publishing an older image again rolls every device back to it, since a repeated release and a rollback are the same request. Publishing an image with another map replaces its map.
 - A release is refused with `down` if the server has one of its files already, and the disk has damaged that. Publishing doesn't mend a damaged store, which has to be restored from a backup.
 - Images are kept for good, so a device with any of them can be patched straight to the latest.
 - A patch is removed when a later release is published. A device that was fetching it is told `missing`, and its next run gets a new offer.
-- An update is one run of a device, on one connection. If a release after its field table would take it past the size of the whole image, it's told `missing` too, and stops. Rule 3 has no exception, though the next run fetches the file that was refused.
-- Rule 3 counts the sizes of the files in an update, and not the protocol's lines or a damaged block that's sent again.
-- If a patch is exactly as large as the image, the image is sent.
+- An update is one run of a device, on one connection. If a release after its field table would take it past the size of the whole image as that would be sent, it's told `missing` too, and stops. Rule 3 has no exception, though the next run fetches the file that was refused.
+- Rule 3 counts the sizes of the files in an update as they're sent, and not the protocol's lines or a damaged block that's sent again. Each offer's limit goes by whether that request says `gzip`.
+- If a patch is exactly as large as the image, each as it would be sent, the image is sent. A patch that's no smaller than the image before packing is never used.
+- A file is packed when an offer to a caller that says `gzip` first depends on it. The server saves the copy, or that the file doesn't shrink, and packs one file at a time. Callers that need the same file share one attempt.
+- If the server can't make or save a packed copy, or a caller has waited 20 s for one, it logs that and treats the file as one that doesn't shrink, for that offer. The next offer tries again.
+- If an image was counted as plain when a caller that says `gzip` was offered its table, it still is when that caller comes back for the patch. Otherwise a late packed copy could stop the update.
+- A release removes the packed copies of all but the latest image and the field tables of the other images. A caller that was fetching one is told `missing`. A file that's needed again, as after a rollback, is packed again.
+- A device exits with 1 if a packed file's plain size is 0 or over 32 MiB, or if it isn't valid gzip or unpacks to any other size. Its slots and tables are then as they were before that download.
 - A device that lacks its field table fetches all of it before a patch, even for a tiny change. One that has just been given a whole image lacks it.
 - If the server lacks the memory to make a patch, can't save it, or finds that an image or its fields no longer match their checksums, it logs that and offers the whole image.
 - The server makes one patch at a time. Callers that are waiting for the same patch share one attempt at it, and if that fails, the next caller causes another. A caller that has waited 45 s for its patch is told `busy`.
