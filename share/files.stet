@@ -17,12 +17,15 @@ pub table Kind | is_public: Bool {
   patch        | true
 }
 
-// A file's kind and checksum are its name, so a name always stands for the same bytes.
-pub data File { kind: Kind, checksum: Checksum, size: FileSize }
+// A file's kind and checksum are its name, so a name always stands for the same bytes. A packed
+// copy has the checksum and size of its packed bytes, and `plain_size` is what those unpack to.
+pub data File { kind: Kind, checksum: Checksum, size: FileSize, plain_size: FileSize? = none }
+
+pub fn File.is_packed(self) -> Bool { @plain_size is not none }
 
 pub fn describe(kind: Kind, contents: [u8]) -> File {
   require 1 <= contents.size <= max_size
-  claim result.kind == kind and result.is_of(contents)
+  claim result.kind == kind and result.is_of(contents) and not result.is_packed()
 
   File { kind, checksum: checksums.of(contents), size: contents.size }
 }

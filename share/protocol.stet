@@ -6,7 +6,7 @@ import ./maps { MapError, Problem }
 pub const max_line_size = 1_024
 
 pub type Request =
-  | offer(image: Checksum, fields: Checksum?)
+  | offer(image: Checksum, fields: Checksum?, can_unpack: Bool)
   | block(kind: Kind, file: Checksum, index: u32)
   | publish(token: Text, image: File, map: File)
 
@@ -33,8 +33,10 @@ pub type Reply =
 
 pub fn Request.line(self) -> Text {
   match self {
-    :offer(image, none) => "OFFER {checksums.text(image)}\n"
-    :offer(image, some(fields)) => "OFFER {checksums.text(image)} {checksums.text(fields)}\n"
+    :offer(image, fields, can_unpack) => {
+      table = fields.map(checksum => " {checksums.text(checksum)}") else ""
+      "OFFER {checksums.text(image)}{table}{if can_unpack { " gzip" } else { "" }}\n"
+    }
     :block(kind, file, index) => "BLOCK {kind.name} {checksums.text(file)} {index}\n"
     :publish(token, image, map) => "PUBLISH {token} {file_words(image)} {file_words(map)}\n"
   }
@@ -42,8 +44,12 @@ pub fn Request.line(self) -> Text {
 
 pub fn parse_request(line: [u8]) -> Request? {
   match (try line.utf8()).words().list() {
-    ["OFFER", image] => :offer(try checksums.parse(image), none)
-    ["OFFER", image, fields] => :offer(try checksums.parse(image), try checksums.parse(fields))
+    ["OFFER", image] => :offer(try checksums.parse(image), none, false)
+    ["OFFER", image, "gzip"] => :offer(try checksums.parse(image), none, true)
+    ["OFFER", image, fields] =>
+      :offer(try checksums.parse(image), try checksums.parse(fields), false)
+    ["OFFER", image, fields, "gzip"] =>
+      :offer(try checksums.parse(image), try checksums.parse(fields), true)
     ["BLOCK", kind, file, index] =>
       :block(try Kind.from_name(kind), try checksums.parse(file), try parse_u32(index, 10))
     ["PUBLISH", token, image, image_size, map, map_size] => :publish(
@@ -58,8 +64,10 @@ pub fn parse_request(line: [u8]) -> Request? {
 pub fn Reply.line(self) -> Text {
   match self {
     :offer(:current) => "CURRENT\n"
-    :offer(:download(file, latest)) =>
-      "DOWNLOAD {file.kind.name} {file_words(file)} {checksums.text(latest)}\n"
+    :offer(:download(file, latest)) => {
+      packed = file.plain_size.map(size => " gzip {size}") else ""
+      "DOWNLOAD {file.kind.name} {file_words(file)} {checksums.text(latest)}{packed}\n"
+    }
     :block(size, check) => "BLOCK {size} {check.hex(8)}\n"
     :ready => "READY\n"
     :published(checksum) => "PUBLISHED {checksums.text(checksum)}\n"
@@ -74,6 +82,11 @@ pub fn parse_reply(line: [u8]) -> Reply? {
     ["DOWNLOAD", kind, checksum, size, latest] => {
       file = try parse_file(try Kind.from_name(kind), checksum, size)
       :offer(:download(file, try checksums.parse(latest)))
+    }
+    ["DOWNLOAD", kind, checksum, size, latest, "gzip", plain_size] => {
+      file = try parse_file(try Kind.from_name(kind), checksum, size)
+      packed = File { ..file, plain_size: try parse_size(plain_size) }
+      :offer(:download(packed, try checksums.parse(latest)))
     }
     ["BLOCK", size, check] => :block(try parse_u32(size, 10), try parse_u32(check, 16))
     ["READY"] => :ready
@@ -90,12 +103,10 @@ pub fn parse_reply(line: [u8]) -> Reply? {
 fn file_words(file: File) -> Text { "{checksums.text(file.checksum)} {file.size}" }
 
 fn parse_file(kind: Kind, checksum: Str, size: Str) -> File? {
-  File {
-    kind,
-    checksum: try checksums.parse(checksum),
-    size: try FileSize.of(try size.parse_digits(10)),
-  }
+  File { kind, checksum: try checksums.parse(checksum), size: try parse_size(size) }
 }
+
+fn parse_size(digits: Str) -> FileSize? { FileSize.of(try digits.parse_digits(10)) }
 
 fn parse_u32(digits: Str, radix: Int) -> u32? {
   require 2 <= radix <= 16

@@ -5,7 +5,7 @@ test "a reply reads back" (reply: Reply) {
 }
 
 test "a device's request reads back" (image: Checksum, fields: Checksum?, kind: Kind, index: u32) {
-  for request in [Request.offer(image, fields), :block(kind, image, index)] {
+  for request in [Request.offer(image, fields, each(true, false)), :block(kind, image, index)] {
     expect parse_request(request.line()) == request
   }
 }

@@ -185,6 +185,11 @@ test "a line that isn't a request closes the connection" {
       "HELLO",
       "",
       "OFFER 1234",
+      "OFFER gzip",
+      "OFFER {sum("")} zip",
+      "OFFER {sum("")} gzip gzip",
+      "OFFER {sum("")} gzip {sum("")}",
+      "OFFER {sum("")} {sum("")} zip",
       "BLOCK image {sum("")} -1",
       "BLOCK image {sum("")} 4294967296",
       "x".repeat(2_000),

@@ -54,7 +54,9 @@ fn answer(
     if reply is :offer(offer) {
       last Update.offer_for(_, image, fields) returned made
         and made == offer
-        and request == :offer(image, fields)
+        and request is :offer(for_image, for_fields, _)
+        and for_image == image
+        and for_fields == fields
     }
   }
 
@@ -66,7 +68,7 @@ fn answer(
   }
 
   match request {
-    :offer(image, fields) => connection.send(Reply.offer(update.offer_for(image, fields)).line())
+    :offer(image, fields, _) => connection.send(Reply.offer(update.offer_for(image, fields)).line())
     :block(kind, file, index) => send_block(edit connection, kind, file, index)
     :publish(token, image, map) => {
       check_token(connection, token, tokens)

@@ -2,9 +2,11 @@
 import cli
 import error
 import settings
+import system
 import /share/checksums { Checksum }
 import /share/client { Client }
 import /share/files { File }
+import /share/packing
 import /share/patches
 import /share/protocol { Offer }
 import ./download { Download }
@@ -99,16 +101,25 @@ fn update(flash: Flash, edit server: Client) {
 }
 
 fn ask(edit server: Client, image: Checksum, table: [u8]?) -> Offer {
-  :offer(offer) = server.ask(:offer(image, table.map(fields => checksums.of(fields))))
+  :offer(offer) = server.ask(:offer(image, table.map(fields => checksums.of(fields)), true))
     else fail client.unexpected_reply()
   offer
 }
 
+// Returns the file's plain bytes.
 fn fetch(flash: Flash, edit server: Client, file: File, kept_in: Journal = :usual) -> List<u8> {
   Download { contents, kept } = download.fetch(edit server, file, flash, kept_in)
+  plain = if file.plain_size is some(size) { unpack(contents, size) } else { contents }
+  unpacked = file.plain_size.map(size => " ({size} unpacked)") else ""
   resumed = if kept > 0 { ", of which {kept} were kept from an earlier try" } else { "" }
-  Console.print("downloaded {file.kind.name}: {file.size} bytes{resumed}")
-  contents
+  Console.print("downloaded {file.kind.name}: {file.size} bytes{unpacked}{resumed}")
+  plain
+}
+
+fn unpack(packed: [u8], plain_size: Size) -> List<u8> {
+  packing.unpack(packed, plain_size) catch e {
+    fail error.other("the download {system.unquoted_line(e.explanation)}")
+  }
 }
 
 fn main() {

@@ -1,5 +1,6 @@
 // These tests run the real device, and play a server whose link is bad or that misbehaves.
 import file_details
+import gzip
 import io
 import random
 import tasks
@@ -20,12 +21,14 @@ fn with_device(scene: fn()) {
   })
 }
 
-// Runs the device while `serve` plays the server, which then hangs up.
-fn update_from(serve: fn()) -> CommandResult {
+// Runs the device while `serve` plays the server, which then hangs up. `table` is the field
+// table that the device should say it has.
+fn update_from(table: Str? = none, serve: fn()) -> CommandResult {
+  table_word = table.map(contents => " {sum(contents)}") else ""
   (result, _) = tasks.all(
     () => run_command("flash --server 127.0.0.1:9000"),
     () => {
-      expect reply("") == "OFFER {sum(old_image)}\n"
+      expect reply("") == "OFFER {sum(old_image)}{table_word} gzip\n"
       serve()
       close("server")
     },
@@ -195,7 +198,7 @@ test "after a field table, the device fetches nothing but a patch" {
     table_offer = "DOWNLOAD fields {sum("table")} 5 {sum("new")}\n"
     result = update_from(() => {
       expect reply(table_offer) == "BLOCK fields {sum("table")} 0\n"
-      expect reply(block("table", 0)) == "OFFER {sum(old_image)} {sum("table")}\n"
+      expect reply(block("table", 0)) == "OFFER {sum(old_image)} {sum("table")} gzip\n"
       expect reply(each(table_offer, offer("new"))) == ""
     })
 
@@ -213,6 +216,109 @@ test "the device is up to date if the team rolls back to its image after a field
     })
 
     expect result.exit_code == 0 and result.stdout.ends_with("up to date\n") and is_unchanged()
+  })
+}
+
+// ## Packed files
+
+fn packed_offer(kind: Str, packed: [u8], latest: [u8], plain_size: Int) -> Text {
+  "DOWNLOAD {kind} {sum(packed)} {packed.size} {sum(latest)} gzip {plain_size}\n"
+}
+
+// Offers a packed file and sends all of its blocks. Returns what the device asks for next.
+fn send_packed(kind: Str, packed: [u8], latest: [u8], plain_size: Int) -> Text {
+  var asked = reply(packed_offer(kind, packed, latest, plain_size))
+  for index in 0..packed.size.ceil_div(16_384) { asked = reply(block(packed, u32(index))) }
+  asked
+}
+
+test "a packed image is installed plain, and what was kept of it counts packed bytes" {
+  with_device(() => {
+    image = new_image() + List.filled(50_000, u8(0))
+    packed = gzip.compress(image)
+    offered = packed_offer("image", packed, image, image.size)
+    _ = update_from(() => {
+      expect reply(offered) == requests(packed, [0, 1, 2])
+      _ = reply(block(packed, 0) + block(packed, 1))
+    })
+
+    result = update_from(() => {
+      expect reply(offered) == requests(packed, [2])
+      _ = reply(block(packed, 2))
+    })
+
+    expect result.stdout.lines()[0]
+      == "downloaded image: {packed.size} bytes (82868 unpacked), "
+        + "of which 32768 were kept from an earlier try"
+    expect is_installed(image)
+  })
+}
+
+test "a packed field table is kept plain, and the server is told its plain checksum" {
+  with_device(() => {
+    result = update_from(() => {
+      expect send_packed("fields", gzip.compress("table"), "new", 5)
+        == "OFFER {sum(old_image)} {sum("table")} gzip\n"
+    })
+
+    expect result.stdout == "downloaded fields: {gzip.compress("table").size} bytes (5 unpacked)\n"
+    expect read_file("flash/a.fields") == "table"
+  })
+}
+
+test "nothing is fetched of a packed file whose plain size is 0 or over the limit" {
+  with_device(() => {
+    plain_size = each(0, (32 << 20) + 1, -1)
+    result = update_from(() => {
+      expect reply(packed_offer("image", gzip.compress(""), "", plain_size)) == ""
+    })
+
+    expect result.exit_code == 1 and result.stderr == "error: the server's reply makes no sense\n"
+    expect is_unchanged()
+  })
+}
+
+test "a download that isn't gzip or unpacks to another size changes no slot and no table" {
+  with_device(() => {
+    others = ["a.fields", "b.bin", "b.fields"]
+    for name in others { write_file("flash/{name}", "as it was") }
+    (short, right, long) = ("0".repeat(999), "0".repeat(1_000), "0".repeat(1_001))
+    (packed, promised, problem) = each(
+      (gzip.compress(short), short, "unpacks to the wrong size"),
+      (gzip.compress(long), long, "unpacks to the wrong size"),
+      (copy right.bytes, right, "isn't valid gzip"),
+    )
+    kind = each("image", "fields", "patch")
+    result = update_from("as it was", () => { _ = send_packed(kind, packed, promised, 1_000) })
+    expect result.exit_code == 1 and result.stderr == "error: the download {problem}\n"
+    expect is_unchanged() and others.all(name => read_file("flash/{name}") == "as it was")
+
+    _ = update_from("as it was", () => {
+      _ = send_packed("image", gzip.compress(right), right, 1_000)
+    })
+
+    expect is_installed(right)
+  })
+}
+
+test "the device stops unpacking 1 GiB of zeros soon after the size that it was told" {
+  set_time_limit(120s)
+  var bomb = List<u8>()
+  zeros = List.filled(1 << 20, u8(0))
+  gzip.Compressor.new(:gzip).compress_to(
+    chunk => bomb.extend(chunk),
+    pack => {
+      for _ in 0..1_024 { pack(zeros) }
+    },
+  )
+
+  with_device(() => {
+    // A device that read to the end of the second would say that it isn't valid gzip.
+    for packed in [bomb[..], bomb[..2_000]] {
+      result = update_from(() => { _ = send_packed("image", packed, zeros[..1_000], 1_000) })
+      expect result.stderr == "error: the download unpacks to the wrong size\n"
+      expect result.exit_code == 1 and is_unchanged() and read_file("flash/b.bin") is none
+    }
   })
 }
 
@@ -261,7 +367,7 @@ test "a device that can't read its field table keeps both of its downloads when 
     })
 
     _ = update_from(() => {
-      expect reply(table_offer) == "OFFER {sum(old_image)} {sum("table")}\n"
+      expect reply(table_offer) == "OFFER {sum(old_image)} {sum("table")} gzip\n"
       expect reply(patch_offer) == "BLOCK patch {sum(patch)} 2\n"
     })
   })
@@ -275,7 +381,7 @@ test "a table's stand-in isn't written into the active slot through a link" {
       .run_function(() => file_details.make_hard_link("flash/a.bin", "flash/download.fields"))
     _ = update_from(() => {
       _ = reply("DOWNLOAD fields {sum("table")} 5 {sum("new")}\n")
-      expect reply(block("table", 0)) == "OFFER {sum(old_image)} {sum("table")}\n"
+      expect reply(block("table", 0)) == "OFFER {sum(old_image)} {sum("table")} gzip\n"
     })
 
     expect is_unchanged()
