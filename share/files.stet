@@ -9,12 +9,13 @@ pub const block_size = 16 << 10
 
 pub type FileSize = Int where 1 <= it <= max_size
 
-// A map has the names of the team's functions, so it's never sent to a caller.
-pub table Kind | is_public: Bool {
-  image        | true
-  map          | false
-  fields       | true
-  patch        | true
+// A map has the names of the team's functions, so it's never sent to a caller. The server saves
+// packed copies under `packed_name`, apart from any plain file that has the same bytes.
+pub table Kind | is_public: Bool | packed_name: Str {
+  image        | true            | "packed image"
+  map          | false           | "packed map"
+  fields       | true            | "packed fields"
+  patch        | true            | "packed patch"
 }
 
 // A file's kind and checksum are its name, so a name always stands for the same bytes. A packed

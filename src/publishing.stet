@@ -36,7 +36,7 @@ pub fn publish(image: File, image_bytes: [u8], map: File, map_bytes: [u8]) {
 
   // The release is out even if this fails, and the next one will try again. The store stops the
   // task that removes a damaged file, so that mustn't be the one that replies.
-  tasks.isolated(() => remove_unused_files()) catch e { Log.line("can't remove old patches: {e}") }
+  tasks.isolated(() => remove_unused_files()) catch e { Log.line("can't remove old files: {e}") }
 }
 
 fn save(image: Blob, map: Blob, fields: Blob) {

@@ -5,11 +5,12 @@ import server/store
 import /share/checksums { Checksum }
 import /share/files { Blob, File, Kind }
 import /share/maps { Build }
+import /share/packing
 import /share/patches { Firmware }
 
 data Block { contents: List<u8> }
 
-// A file's kind and checksum.
+// The name of a file's kind, or its `packed_name`, and the file's checksum.
 type FileName = (Text, Checksum)
 
 // A file's name, and the block's number.
@@ -35,10 +36,37 @@ pub fn Finding.new(source: Release, latest: Release, take patch: (File, List<u8>
   Finding { source, latest, patch }
 }
 
+// A file, and what's sent for it. That's either its packed copy or the file itself.
+pub data Parcel { plain: File, sent: File }
+
+// What packing a file gave. There are only `contents` if it shrank.
+pub type Packing { parcel: Parcel, contents: List<u8>? }
+  claim @parcel.is_right()
+  claim match @contents {
+    none => @parcel.sent == @parcel.plain
+    some(contents) => @parcel.sent.is_packed() and @parcel.sent.is_of(contents)
+  }
+
+// Devices that are sent a copy rely on it until the next release, so it's first unpacked as they
+// will unpack it.
+pub fn Packing.new(plain: File, contents: [u8]) -> Packing {
+  claim if succeeds { result.parcel.plain == plain }
+
+  packed = packing.pack(contents)
+    else return Packing { parcel: Parcel { plain, sent: plain }, contents: none }
+  if not plain.matches(packing.unpack(packed, plain.size)) {
+    fail error.other("the packed copy doesn't unpack to its file")
+  }
+
+  sent = File { ..files.describe(plain.kind, packed), plain_size: plain.size }
+  Packing { parcel: Parcel { plain, sent }, contents: packed }
+}
+
 pub type State {
   pub readonly latest: Release? = none,
   releases: store.Table<Checksum, Release> = store.Table(),        // by the checksum of the image
   comparisons: store.Table<Checksum, Comparison> = store.Table(),  // by that of the older image
+  parcels: store.Table<FileName, Parcel> = store.Table(),          // by the name of the plain file
   files: store.Table<(Text, Checksum), File> = store.Table(),      // those that have blocks
   blocks: store.Table<BlockKey, Block, store.OnDisk> = store.Table(),
 }
@@ -71,6 +99,7 @@ pub State is saved_state.Stored {
 // Publishing an image again makes it the latest, and replaces its map.
 pub fn State.publish(edit self, image: Blob, map: Blob, fields: Blob) {
   require image.file.kind is :image, map.file.kind is :map, fields.file.kind is :fields
+  require not image.file.is_packed()
   claim @latest == Release { image: image.file, map: map.file, fields: fields.file }
   claim if (old self).is_valid() { @is_valid() and @keeps_images_of(old self) }
 
@@ -82,6 +111,23 @@ pub fn State.publish(edit self, image: Blob, map: Blob, fields: Blob) {
   @releases.put(release.image.checksum, release)
   @latest = release
   @comparisons.clear()
+
+  offered = @offered_files()
+  for name in @parcels.all().keys().filter(name => not offered.has(name)) { @parcels.remove(name) }
+}
+
+// The plain files that some device could be offered now.
+fn State.offered_files(self) -> Set<FileName> {
+  var offered = Set<FileName>()
+  for release in @releases.all().values() {
+    offered.add(name_of(if release == @latest { release.image } else { release.fields }))
+  }
+
+  for comparison in @comparisons.all().values() {
+    if comparison.patch is some(patch) { offered.add(name_of(patch)) }
+  }
+
+  offered
 }
 
 // Reads any of a release's files that are saved already, since `publish` doesn't write those again.
@@ -128,6 +174,28 @@ pub fn State.save_comparison(edit self, finding: Finding) {
   @comparisons.put(source.image.checksum, Comparison { patch: patch?.0 })
 }
 
+// What's sent for this file to a caller that can unpack, or none if it hasn't been packed yet.
+pub fn State.parcel(self, plain: File) -> Parcel? {
+  parcel = try @parcels.get(name_of(plain))
+  if parcel.plain == plain { parcel } else { none }
+}
+
+// This is false if the file has been packed, or a release has withdrawn it since it was asked for.
+pub fn State.needs_packing(self, plain: File) -> Bool {
+  @parcel(plain) is none and @offered_files().has(name_of(plain))
+}
+
+pub fn State.save_packing(edit self, made: Packing) {
+  claim @latest == old @latest and identical(@releases, old @releases)
+  claim if (old self).needs_packing(made.parcel.plain) { @parcel(made.parcel.plain) == made.parcel }
+  claim if (old self).is_valid() { @is_valid() and @keeps_images_of(old self) }
+
+  Packing { parcel, contents } = made
+  if not @needs_packing(parcel.plain) { return }
+  if contents is some(packed) { @add_file(Blob(parcel.sent, packed)) }
+  @parcels.put(name_of(parcel.plain), parcel)
+}
+
 // A release's image and map. The map's bytes never leave this module.
 pub type Upload { image: List<u8>, map: List<u8> }
 
@@ -154,33 +222,43 @@ pub fn Upload.build(self, release: Release) -> Build {
 fn State.contents(self, file: File) -> List<u8> {
   var contents = List<u8>()
   for index in 0..file.block_count() {
-    contents.append(@block(file.kind, file.checksum, index) else panic("a file is saved whole"))
+    contents.append(@block(name_of(file), index) else panic("a file is saved whole"))
   }
 
   contents
 }
 
-// Returns a block that a caller may have.
+// Returns the bytes of a file that a caller may have.
+pub fn State.public_contents(self, file: File) -> List<u8> {
+  require file.kind.is_public
+
+  @contents(file)
+}
+
+// Returns a block that a caller may have, of a plain file or a packed one.
 pub fn State.public_block(self, kind: Kind, file: Checksum, index: Int) -> List<u8>? {
   // **Maps stay private.** The answer doesn't even depend on whether there's such a map.
-  claim result == if kind is :map { none } else { @blocks.row((kind.name, file, index))?.contents }
+  spec plain = @blocks.row((kind.name, file, index))?.contents
+  spec packed = @blocks.row((kind.packed_name, file, index))?.contents
+  claim result == if kind is :map { none } else { plain else packed }
 
-  if kind.is_public { @block(kind, file, index) } else { none }
+  if not kind.is_public { return none }
+  @block((kind.name, file), index) else @block((kind.packed_name, file), index)
 }
 
-fn State.block(self, kind: Kind, file: Checksum, index: Int) -> List<u8>? {
-  @blocks.get((kind.name, file, index))?.contents
+fn State.block(self, name: FileName, index: Int) -> List<u8>? {
+  @blocks.get((name.0, name.1, index))?.contents
 }
 
-// Removes a patch to an earlier release, or a map or field table that was replaced. Returns false
-// if there's none left.
+// Removes a patch to an earlier release, a map or field table that was replaced, or a packed copy
+// that's no longer offered. Returns false if there's none left.
 pub fn State.remove_unused_file(edit self) -> Bool {
   claim if (old self).is_valid() { @is_valid() and @keeps_images_of(old self) }
 
   used = @used_files()
   file = @files.all()
       .values()
-      .first_where(file => file.kind is not :image and not used.has(name_of(file)))
+      .first_where(file => not is_plain_image(file) and not used.has(name_of(file)))
     else return false
   @remove_file(file)
   true
@@ -197,6 +275,10 @@ fn State.used_files(self) -> Set<FileName> {
     if @comparisons.row(image)?.patch is some(patch) { result.has(name_of(patch)) }
   }
 
+  claim every name: FileName {
+    if @parcels.row(name) is some(parcel) { result.has(name_of(parcel.sent)) }
+  }
+
   var used = Set<FileName>()
   for release in @releases.all().values() {
     used.add(name_of(release.map))
@@ -207,10 +289,16 @@ fn State.used_files(self) -> Set<FileName> {
     if comparison.patch is some(patch) { used.add(name_of(patch)) }
   }
 
+  for parcel in @parcels.all().values() { used.add(name_of(parcel.sent)) }
+
   used
 }
 
-fn name_of(file: File) -> FileName { (file.kind.name, file.checksum) }
+fn name_of(file: File) -> FileName {
+  (if file.is_packed() { file.kind.packed_name } else { file.kind.name }, file.checksum)
+}
+
+fn is_plain_image(file: File) -> Bool { file.kind is :image and not file.is_packed() }
 
 fn State.remove_file(edit self, file: File) {
   claim @files.differs_only_at(old @files, name_of(file)) and @files.row(name_of(file)) is none
@@ -218,7 +306,7 @@ fn State.remove_file(edit self, file: File) {
     @files_are_whole()
   }
 
-  claim if file.kind is not :image { @keeps_images_of(old self) }
+  claim if not is_plain_image(file) { @keeps_images_of(old self) }
 
   @files.remove(name_of(file))
   for index in 0..file.block_count() {
@@ -231,7 +319,7 @@ fn State.remove_file(edit self, file: File) {
         }
     }
 
-    @blocks.remove((file.kind.name, file.checksum, index))
+    @blocks.remove((name_of(file).0, file.checksum, index))
   }
 }
 
@@ -252,7 +340,7 @@ fn State.add_file(edit self, blob: Blob) {
     }
 
     block = contents.chunk_up_to(index, files.block_size)
-    @blocks.put((file.kind.name, file.checksum, index), Block { contents: copy block })
+    @blocks.put((name_of(file).0, file.checksum, index), Block { contents: copy block })
   }
 }
 
@@ -272,14 +360,32 @@ pub spec fn State.is_valid(self) -> Bool {
           and @has_file(release.fields)
       }
     })
-    and every image: Checksum {
+    and (every image: Checksum {
       if @comparisons.row(image)?.patch is some(patch) {
         @releases.row(image) is some(source)
           and @latest is some(latest)
           and is_patch_between(patch, source, latest)
           and @has_file(patch)
       }
+    })
+    and every name: FileName {
+      if @parcels.row(name) is some(parcel) {
+        parcel.is_right() and (parcel.sent == parcel.plain or @has_file(parcel.sent))
+      }
     }
+}
+
+// Whether what's sent is the file itself, or fewer bytes that a device unpacks to that file.
+pub spec fn Parcel.is_right(self) -> Bool {
+  @sent == @plain
+    or (@sent.kind == @plain.kind
+      and @sent.plain_size == @plain.size
+      and @sent.size < @plain.size
+      and any packed: List<u8> {
+        @sent.is_of(packed)
+          and packing.unpack(packed, @plain.size) returns contents
+          and @plain.is_of(contents)
+      })
 }
 
 // Whether a device with the source's image and field table gets the target's from this patch. Each
@@ -300,7 +406,7 @@ pub spec fn Release.is_of(self, firmware: Firmware) -> Bool {
 }
 
 pub spec fn Release.has_right_kinds(self) -> Bool {
-  @image.kind is :image and @map.kind is :map and @fields.kind is :fields
+  is_plain_image(@image) and @map.kind is :map and @fields.kind is :fields
 }
 
 pub spec fn State.has_file(self, file: File) -> Bool { @files.row(name_of(file)) is not none }
@@ -325,7 +431,7 @@ spec fn has_blocks_of(
   contents: [u8],
 ) -> Bool {
   contents.size == file.size and file.is_of(contents) and every index in 0..file.block_count() {
-    blocks.row((file.kind.name, file.checksum, index)) is some(block)
+    blocks.row((name_of(file).0, file.checksum, index)) is some(block)
       and block.contents == block_of(contents, index)
   }
 }
