@@ -19,13 +19,19 @@ import ./state { database }
 import ./talk
 
 // **Only the team can publish.** A request's token has been accepted before anything is published
-// for it, and nothing else changes a release. Saving a comparison doesn't, as its claims say.
+// for it, and nothing else changes a release. Saving a comparison or a packed copy doesn't, as
+// their claims say.
 claim before publishing.publish(_, _, _, _) inside talk.answer {
   auth_throttle.verify_token_text returned :valid(_)
 }
 
 claim never uses state.State.publish except [publishing.publish]
-claim never uses saved_state.Database.change except [publishing.publish, offers.compare]
+
+claim never uses saved_state.Database.change except [
+  publishing.publish,
+  offers.compare,
+  offers.pack,
+]
 
 data Options is cli.Cli {
   listen: net.Address,  // where devices and the team connect
@@ -42,7 +48,7 @@ fn run_listener(address: net.Address, tokens: config.Tokens) {
     port => Console.line("listening on {address.line_with_port(port)}"),
     connection => talk.handle_connection(edit connection, tokens),
     talk.send_goodbye,
-    background: offers.make_comparisons,
+    background: offers.run_jobs,
   )
   if not has_listened { tasks.quit(1) }
 }
@@ -52,7 +58,8 @@ fn main() {
   options = cli.read<Options>("server")
   tokens = config.tokens_from_env("TOKENS")
   with saved_state.Store = saved_state_disk.open(database, store_options),
-      offers.Comparisons = work_queue.new(system.no_limit) {
+      offers.Comparisons = work_queue.new(system.no_limit),
+      offers.Packings = work_queue.new(system.no_limit) {
     database.upkeep().run(() => run_listener(options.listen, tokens))
   }
 }

@@ -1,5 +1,6 @@
 // These tests run the real server on a simulated network, disk and clock, and speak its protocol.
 import codec
+import gzip
 import random
 import sim
 import tasks
@@ -13,6 +14,7 @@ import /share/images { Image }
 import /share/maps
 import /share/patches
 import /share/samples { Sample }
+import ./firmware
 import ./matching
 
 with scenarios
@@ -58,7 +60,7 @@ fn fetch_block(connection: Str, kind: Str, file: Str, index: u32) -> List<u8> {
 
 // Fetches all the blocks of the download that a reply offers.
 fn fetch(connection: Str, offer: Str) -> List<u8> {
-  ["DOWNLOAD", kind, file, digits, _] = offer.words().list() else panic("not an offer: {offer}")
+  ["DOWNLOAD", kind, file, digits, _, ..] = offer.words().list() else panic("not an offer: {offer}")
   size = digits.to_int() else panic("no size")
   var contents = List<u8>()
   for index in 0..size.ceil_div(16_384) {
@@ -432,6 +434,135 @@ test "devices that ask while the team publishes leave no stale patch behind" {
     }
 
     expect patched("later", first, ask("later", first))?.bytes == sample.image
+  })
+}
+
+// ## Packed downloads
+
+const unknown = "0000000000000000000000000000000000000000000000000000000000000000"
+
+fn publish_samples(samples_in_order: [Sample]) {
+  for sample in samples_in_order {
+    expect publish("team", sample.image, sample.map) == "PUBLISHED {sum(sample.image)}"
+  }
+}
+
+// Fetches what a reply offers, which has to be `plain` packed, and returns the size that was sent.
+fn fetch_packed(connection: Str, offer: Str, kind: Str, plain: [u8], latest: [u8]) -> Size {
+  packed = fetch(connection, offer)
+  expect offer == "DOWNLOAD {kind} {sum(packed)} {packed.size} {sum(latest)} gzip {plain.size}"
+  expect gzip.decompress(packed, max_output: plain.size) == plain
+  packed.size
+}
+
+fn is_plain(offer: Str, kind: Str) -> Bool {
+  offer.starts_with("DOWNLOAD {kind} ") and offer.words().count() == 5
+}
+
+// Publishes an image that's one function with these fields, and then the same with another last
+// byte. Returns the table of both, and the second image.
+fn publish_with_last_byte_changed(image: [u8], fields: [Text]) -> (List<u8>, List<u8>) {
+  map = "base 0x1000\nfunction all 0 {image.size}\n{fields.join("\n")}"
+  var next = copy image
+  next[next.size - 1] ^= 1
+  publish_samples([Sample { image: copy image, map }, Sample { image: next, map }])
+  (maps.parse(image, map).image.field_table(), next)
+}
+
+test "an image is packed for a caller that says gzip, and stays plain for one that doesn't" {
+  with_server(() => {
+    a = firmware.a()
+    publish_samples([a])
+    offer = send("device", "OFFER {unknown} gzip\n")
+    expect a.image.size == 256_000
+    expect fetch_packed("device", offer, "image", a.image, a.image) < 90_000
+    expect send("device", "OFFER {unknown}\n") == whole_offer(a.image)
+    expect send("device", "OFFER {sum(a.image)} gzip\n") == "CURRENT"
+
+    // The packed bytes are no image that a device could have, and no other kind of file.
+    packed = offer.words().get(2) else panic("no offer")
+    expect send("device", "OFFER {packed} gzip\n") == offer
+    expect send("device", "BLOCK {each("map", "fields", "patch")} {packed} 0\n") == "ERR missing"
+  })
+}
+
+test "a table that packs well can make the patch worthwhile, and what doesn't shrink is plain" {
+  with_server(() => {
+    older = noise(60_000, 1)
+    (table, newer) =
+      publish_with_last_byte_changed(older, List.filled_by(60_000, at => "rel8 {at}"))
+    expect table.size == 60_002 and send("plain", "OFFER {sum(older)}\n") == whole_offer(newer)
+
+    offer = send("device", "OFFER {sum(older)} gzip\n")
+    expect fetch_packed("device", offer, "fields", table, newer) < 400
+    expect is_plain(send("device", "OFFER {sum(older)} {sum(table)} gzip\n"), "patch")
+    expect send("device", "OFFER {unknown} gzip\n") == whole_offer(newer)
+  })
+}
+
+// Publishes zeros with 4,000 scattered fields, whose table packs to far more than the image does.
+fn publish_scattered_zeros() -> (List<u8>, List<u8>, List<u8>) {
+  var rng = random.new(1), offsets = List.filled_by(16_000, word => 4 * word)
+  rng.shuffle(edit offsets)
+  older = List.filled(64_000, u8(0))
+  (table, newer) = publish_with_last_byte_changed(older, offsets[..4_000].map(at => "abs32 {at}"))
+  (older, table, newer)
+}
+
+test "an image that packs well is sent in place of a table and a patch" {
+  with_server(() => {
+    (older, table, newer) = publish_scattered_zeros()
+    expect send("plain", "OFFER {sum(older)}\n")
+      == "DOWNLOAD fields {sum(table)} {table.size} {sum(newer)}"
+    expect gzip.compress(table).size > 2_000
+
+    offer = send("device", "OFFER {sum(older)} gzip\n")
+    expect fetch_packed("device", offer, "image", newer, newer) < 400
+
+    patch = send("plain", "OFFER {sum(older)} {sum(table)}\n")
+    expect is_plain(patch, "patch")
+    expect send("device", "OFFER {sum(older)} {sum(table)} gzip\n") == patch
+  })
+}
+
+test "an update stops if a release after its packed table takes it past the image as it's sent" {
+  with_server(() => {
+    (a, b) = (firmware.a(), firmware.b())
+    table = firmware.table_of(a)
+    publish_samples([a, b])
+    _ = fetch_packed(
+      "device",
+      send("device", "OFFER {sum(a.image)} gzip\n"),
+      "fields",
+      table,
+      b.image,
+    )
+
+    // Neither has a patch that's smaller. The second would fit if the limit were its plain size.
+    is_noise = each(true, false)
+    image = if is_noise { noise(256_000, 1) } else { copy "ab".repeat(128_000).bytes }
+    _ = publish("team", image, "base 0x1000\n")
+    request = "OFFER {sum(a.image)} {sum(table)} gzip\n"
+    expect send("device", request) == "ERR missing"
+
+    offer = send("next run", request)
+    if is_noise {
+      expect offer == whole_offer(image)
+    } else {
+      expect fetch_packed("next run", offer, "image", image, image) < 1_000
+    }
+  })
+}
+
+test "a release withdraws a packed image, and keeps the plain one" {
+  with_server(() => {
+    a = firmware.a()
+    publish_samples([a])
+    packed = send("device", "OFFER {unknown} gzip\n").words().list()[2]
+    _ = fetch_block("device", "image", packed, 0)
+    publish_samples([firmware.b()])
+    expect send("device", "BLOCK image {packed} 3\n") == "ERR missing"
+    expect fetch("archive", whole_offer(a.image)) == a.image
   })
 }
 

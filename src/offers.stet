@@ -1,5 +1,5 @@
-// Decides what a device should download. A patch is made when the first device needs it, and saved
-// for the others.
+// Decides what a device should download. A patch or a packed copy is made when the first device
+// needs it, and saved for the others.
 import cores
 import error
 import tasks
@@ -11,9 +11,17 @@ import /share/files { File }
 import /share/patches
 import /share/protocol { Offer, Refusal }
 import ./matching
-import ./state { database, Comparison, Finding, is_patch_between, Release, State, Upload }
+import ./state {
+  database, Comparison, Finding, is_patch_between, Packing, Parcel, Release, State, Upload,
+}
 
 const max_wait_for_patch = 45s
+
+// An offer may wait for a patch and three packed copies, and a device gives up after two minutes.
+const max_wait_for_packing = 20s
+
+// `image` and `fields` are the checksums of what the device has, both plain.
+pub data Device { image: Checksum, fields: Checksum?, can_unpack: Bool }
 
 // One connection's update, which takes a second offer if its first was a field table.
 pub type Update { progress: Progress? = none }
@@ -22,7 +30,7 @@ pub type Update { progress: Progress? = none }
 data Progress { image: Checksum, table: Checksum, total: Size }
 
 // A download, and the image that it leads to.
-data Step { file: File, latest: File }
+data Step { file: Parcel, latest: Parcel }
 
 pub fn Update.new() -> Update {
   claim result.progress is none
@@ -30,12 +38,11 @@ pub fn Update.new() -> Update {
   Update {}
 }
 
-// `image` and `fields` are the checksums of what the device has.
-pub fn Update.offer_for(edit self, image: Checksum, fields: Checksum?) -> Offer {
+pub fn Update.offer_for(edit self, device: Device) -> Offer {
   // Every download that's offered is this device's next step, and has been counted.
-  claim before next_step(for_image, for_fields) { for_image == image and for_fields == fields }
-  claim before Update.offer(_, for_image, for_fields, step) {
-    for_image == image and for_fields == fields and last next_step returned next and next == step
+  claim before next_step(for_device) { for_device == device }
+  claim before Update.offer(_, for_device, step) {
+    for_device == device and last next_step returned next and next == step
   }
 
   claim if succeeds {
@@ -43,157 +50,219 @@ pub fn Update.offer_for(edit self, image: Checksum, fields: Checksum?) -> Offer 
       or (last Update.offer returned offer and offer == result)
   }
 
-  @offer(image, fields, next_step(image, fields) else return :current)
+  @offer(device, next_step(device) else return :current)
 }
 
 // The team may have published since the device was offered its table. If the rest would now take
 // the update past the whole image, it's withdrawn, as a patch is that a release has overtaken.
-fn Update.offer(edit self, image: Checksum, fields: Checksum?, step: Step) -> Offer {
-  // **Never more than the image,** counting the tables that the device has come back with. Nothing
-  // else is refused.
-  spec total = (old self).fetched(image, fields) + step.file.size
-  claim succeeds == (total <= step.latest.size)
-  claim if succeeds { result == :download(step.file, step.latest.checksum) }
+fn Update.offer(edit self, device: Device, step: Step) -> Offer {
+  // **Never more than the image,** counting the tables that the device has come back with, and each
+  // file as it's sent. Nothing else is refused.
+  spec total = (old self).fetched(device) + step.file.sent.size
+  claim succeeds == (total <= step.latest.sent.size)
+  claim if succeeds {
+    result == :download(step.file.sent, step.latest.plain.checksum)
+  }
 
   // Only the same device, coming back with the table that it was just offered, has fetched any.
   claim if succeeds {
-    every next_image: Checksum {
-      every next_fields: Checksum? {
-        goes_on =
-          step.file.kind is :fields and next_image == image and next_fields == step.file.checksum
-        @fetched(next_image, next_fields) == if goes_on { total } else { 0 }
-      }
+    every next: Device {
+      goes_on = step.file.plain.kind is :fields
+        and next.image == device.image
+        and next.fields == step.file.plain.checksum
+      @fetched(next) == if goes_on { total } else { 0 }
     }
   }
 
-  fetched = @fetched(image, fields)
-  if fetched + step.file.size > step.latest.size { fail Refusal.missing }
-  @progress = if step.file.kind is :fields {
-    Progress { image, table: step.file.checksum, total: fetched + step.file.size }
+  Step { file, latest } = step
+  fetched = @fetched(device)
+  if fetched + file.sent.size > latest.sent.size { fail Refusal.missing }
+  @progress = if file.plain.kind is :fields {
+    Progress { image: device.image, table: file.plain.checksum, total: fetched + file.sent.size }
   } else {
     none
   }
 
-  :download(step.file, step.latest.checksum)
+  :download(file.sent, latest.plain.checksum)
 }
 
 // A caller that doesn't come back with the table that it was offered is beginning another update.
-fn Update.fetched(self, image: Checksum, fields: Checksum?) -> Size {
+fn Update.fetched(self, device: Device) -> Size {
   progress = @progress else return 0
-  if image == progress.image and fields == progress.table { progress.total } else { 0 }
+  if device.image == progress.image and device.fields == progress.table {
+    progress.total
+  } else {
+    0
+  }
 }
 
+// What has to be made before a download can be chosen.
+type Job = compare(source: Release, latest: Release) | pack(File)
+
 // Returns none if the device is up to date.
-fn next_step(image: Checksum, fields: Checksum?) -> Step? {
-  // The answer is what was chosen for this device, or the whole image if no patch could be made.
-  claim before choose(_, for_image, for_fields) { for_image == image and for_fields == fields }
+fn next_step(device: Device) -> Step? {
+  // The answer is what was chosen for this device, which only does without what couldn't be made.
+  claim before choose(_, for_device, failed) {
+    for_device == device and every job in failed { run_in_turn(job) returned false }
+  }
+
   claim if succeeds {
     last choose returned choice and match choice {
-      :empty => false
+      :empty | :needs(_) => false
       :current => result is none
       :download(step) => result == step
-      :compare(_, latest) => result == whole(latest) and last compare_in_turn returned false
     }
   }
 
+  var failed = List<Job>()
   loop {
-    match choose(database.state(), image, fields) {
+    match choose(database.state(), device, failed) {
       :empty => fail Refusal.empty
       :current => return none
       :download(step) => return step
 
       // The team may publish during this wait, so look at the state again afterward.
-      :compare(source, latest) => if not compare_in_turn(source, latest) { return whole(latest) }
+      :needs(job) => if not run_in_turn(job) { failed.push(job) }
     }
   }
 }
 
-// With `compare`, it isn't yet known whether there's a patch that's smaller than the image.
-type Choice = empty | current | download(Step) | compare(source: Release, latest: Release)
+type Choice = empty | current | download(Step) | needs(Job)
 
-fn choose(state: State, image: Checksum, fields: Checksum?) -> Choice {
+// This does without whatever the `failed` jobs would have made.
+fn choose(state: State, device: Device, failed: [Job]) -> Choice {
   claim (result is :empty) == (state.latest is none)
-  claim (result is :current) == (state.latest?.image.checksum == image)
+  claim (result is :current) == (state.latest?.image.checksum == device.image)
   claim if result is :download(step) {
-    state.latest?.image == step.latest and step.file.size <= step.latest.size
+    state.latest?.image == step.latest.plain
+      and step.file.sent.size <= step.latest.sent.size
+      and as_sent(state, device, failed, step.file.plain) == step.file
+      and as_sent(state, device, failed, step.latest.plain) == step.latest
   }
 
   // **An unknown checksum gets the whole image.**
   claim if state.latest is some(latest)
       and result is not :current
-      and state.release(image) is none {
-    result is :download(step) and step.file == latest.image
-  }
-
-  // **So does a device for which that's no larger.** Its table counts exactly if it lacks it.
-  claim if state.latest is some(latest)
-      and result is not :current
-      and state.release(image) is some(source) {
-    has_table = fields == source.fields.checksum
-    table_size = if has_table { 0 } else { source.fields.size }
-    match state.comparison(image) {
-      none => result == :compare(source, latest)
-      some(Comparison { patch: some(patch) })
-        if table_size + patch.size < latest.image.size => result is :download(step)
-          and step.file == if has_table { patch } else { source.fields }
-      some(_) => result is :download(step) and step.file == latest.image
+      and state.release(device.image) is none {
+    match as_sent(state, device, failed, latest.image) {
+      none => result == :needs(:pack(latest.image))
+      some(image) => result is :download(step) and step.file == image
     }
   }
 
-  // **The right patch.** What's offered is saved, and a patch leads from this device's image and
-  // table to the latest.
+  // **So does a device for which that's no larger,** with each file counted as it would be sent.
+  // Its table counts exactly if it lacks it.
+  claim if state.latest is some(latest)
+      and result is not :current
+      and state.release(device.image) is some(source)
+      and as_sent(state, device, failed, latest.image) is some(image) {
+    has_table = device.fields == source.fields.checksum
+    is_whole = result is :download(step) and step.file == image
+    match state.comparison(device.image) {
+      _ if failed.has(:compare(source, latest)) => is_whole
+      none => result == :needs(:compare(source, latest))
+      some(Comparison { patch: none }) => is_whole
+      some(Comparison { patch: some(plain_patch) }) => match (
+        as_sent(state, device, failed, plain_patch),
+        as_sent(state, device, failed, source.fields),
+      ) {
+        (none, _) => result == :needs(:pack(plain_patch))
+        (some(patch), _) if has_table => if patch.sent.size < image.sent.size {
+          result is :download(step) and step.file == patch
+        } else {
+          is_whole
+        }
+        (some(_), none) => result == :needs(:pack(source.fields))
+        (some(patch), some(table)) => if table.sent.size + patch.sent.size < image.sent.size {
+          result is :download(step) and step.file == table
+        } else {
+          is_whole
+        }
+      }
+    }
+  }
+
+  // **The right patch.** What's offered is saved and unpacks to its file, and a patch leads from
+  // this device's image and table to the latest.
   claim if state.is_valid() and result is :download(step) {
-    state.has_file(step.file) and match step.file.kind {
+    state.has_file(step.file.sent) and step.file.is_right() and match step.file.plain.kind {
       :image => step.file == step.latest
       :map => false
-      :fields => state.release(image) is some(source)
-        and source.image.checksum == image
-        and step.file == source.fields
-      :patch => state.release(image) is some(source)
+      :fields => state.release(device.image) is some(source)
+        and source.image.checksum == device.image
+        and step.file.plain == source.fields
+      :patch => state.release(device.image) is some(source)
         and state.latest is some(latest)
-        and source.image.checksum == image
-        and fields == source.fields.checksum
-        and is_patch_between(step.file, source, latest)
+        and source.image.checksum == device.image
+        and device.fields == source.fields.checksum
+        and is_patch_between(step.file.plain, source, latest)
     }
   }
 
   latest = state.latest else return :empty
-  if image == latest.image.checksum { return :current }
-  source = state.release(image) else return :download(whole(latest))
-  comparison = state.comparison(image) else return :compare(source, latest)
-  missing = if fields == source.fields.checksum { none } else { some(source.fields) }
-  :download(Step {
-    file: next_download(latest.image, comparison.patch, missing),
-    latest: latest.image,
-  })
+  if device.image == latest.image.checksum { return :current }
+  image = as_sent(state, device, failed, latest.image) else return :needs(:pack(latest.image))
+  whole = Choice.download(Step { file: image, latest: image })
+
+  source = state.release(device.image) else return whole
+  if failed.has(:compare(source, latest)) { return whole }
+  comparison = state.comparison(device.image) else return :needs(:compare(source, latest))
+  plain_patch = comparison.patch else return whole
+  patch = as_sent(state, device, failed, plain_patch) else return :needs(:pack(plain_patch))
+
+  var missing: Parcel? = none
+  if device.fields != source.fields.checksum {
+    missing = as_sent(state, device, failed, source.fields) else return :needs(:pack(source.fields))
+  }
+
+  :download(Step { file: next_download(image, patch, missing), latest: image })
 }
 
-fn whole(latest: Release) -> Step {
-  claim result.file == latest.image and result.latest == latest.image
+// Returns none if the file has to be packed first.
+fn as_sent(state: State, device: Device, failed: [Job], file: File) -> Parcel? {
+  claim if device.can_unpack and not failed.has(:pack(file)) {
+    result == state.parcel(file)
+  } else {
+    result is some(parcel) and parcel.plain == file and parcel.sent == file
+  }
 
-  Step { file: latest.image, latest: latest.image }
+  if device.can_unpack and not failed.has(:pack(file)) {
+    state.parcel(file)
+  } else {
+    Parcel { plain: file, sent: file }
+  }
 }
 
 // A device that's missing its field table has to fetch that before it can use the patch.
-fn next_download(image: File, patch: File?, missing: File?) -> File {
+fn next_download(image: Parcel, patch: Parcel, missing: Parcel?) -> Parcel {
   // **Never more than the image.** A patch is only used if all that it takes is smaller.
-  spec is_smaller = patch is some(file) and file.size + (missing?.size else 0) < image.size
-  claim result.size <= image.size
-  claim if is_smaller { some(result) == (missing else patch) } else { result == image }
+  spec is_smaller = patch.sent.size + (missing?.sent.size else 0) < image.sent.size
+  claim result.sent.size <= image.sent.size
+  claim result == if is_smaller { missing else patch } else { image }
 
-  file = patch else return image
   match missing {
-    none => if file.size < image.size { file } else { image }
-    some(table) => if table.size + file.size < image.size { table } else { image }
+    none => if patch.sent.size < image.sent.size { patch } else { image }
+    some(table) => if table.sent.size + patch.sent.size < image.sent.size { table } else { image }
   }
 }
+
+// Returns false if the job failed, which needn't keep a device from getting its update.
+fn run_in_turn(job: Job) -> Bool {
+  match job {
+    :compare(source, latest) => compare_in_turn(source, latest)
+    :pack(file) => pack_in_turn(file)
+  }
+}
+
+// Patches and packed copies are made side by side, so that neither holds up callers of the other.
+pub fn run_jobs() { _ = tasks.all(make_comparisons, make_packed_copies) }
+
+// ## Patches
 
 // The comparisons that callers are waiting for. Each is of an older release with the latest.
 pub shared port Comparisons = work_queue.Queue<(Release, Release), Bool>
 
-// Returns false if no patch could be made, which needn't keep a device from getting the whole
-// image. Callers that need the same patch share one attempt, so a failure isn't repeated for each
-// of them.
+// Callers that need the same patch share one attempt, so a failure isn't repeated for each of them.
 fn compare_in_turn(source: Release, latest: Release) -> Bool {
   key = [source.image, source.map, latest.image, latest.map]
     .map(file => checksums.text(file.checksum))
@@ -207,7 +276,7 @@ fn compare_in_turn(source: Release, latest: Release) -> Bool {
 }
 
 // Comparing takes many times an image's size in memory, so this makes one comparison at a time.
-pub fn make_comparisons() {
+fn make_comparisons() {
   work_queue.worker(Comparisons, ((source, latest)) => {
     tasks.isolated(() => compare(source, latest)) catch e {
       Log.line("can't make a patch, so the whole image is offered: {e}")
@@ -248,4 +317,39 @@ fn make_patch(old_upload: Upload, source: Release, new_upload: Upload, latest: R
 
   proof patches.is_exact_on_device(before, after, moves)
   Finding(source, latest, (files.describe(:patch, patch), patch))
+}
+
+// ## Packed copies
+
+// The files that callers are waiting to have packed.
+pub shared port Packings = work_queue.Queue<File, Bool>
+
+// Callers that need the same file share one attempt.
+fn pack_in_turn(file: File) -> Bool {
+  key = "{file.kind.name} {checksums.text(file.checksum)}"
+  tasks.limit_waits(max_wait_for_packing, () => work_queue.call(Packings, file, key)) catch e {
+    Log.line("can't wait for a packed {file.kind}, so it counts as plain: {e}")
+    false
+  }
+}
+
+fn make_packed_copies() {
+  work_queue.worker(Packings, file => {
+    tasks.isolated(() => pack(file)) catch e {
+      Log.line("can't make a packed {file.kind}, so it counts as plain: {e}")
+      return false
+    }
+
+    true
+  })
+}
+
+fn pack(file: File) {
+  state = database.state()
+  if not state.needs_packing(file) { return }
+
+  contents = store.read_state(state, saved => saved.public_contents(file))
+  made =
+    cores.compute(() => Packing(file, contents)) else fail error.other("the server is stopping")
+  database.change(rules.no_caller(), (draft, _) => draft.save_packing(made))
 }

@@ -9,7 +9,7 @@ import /share/checksums { Checksum }
 import /share/files { File, Kind }
 import /share/maps { MapError }
 import /share/protocol { Refusal, Reply, Request }
-import ./offers { Update }
+import ./offers { Device, Update }
 import ./publishing
 import ./state { database, State }
 
@@ -52,11 +52,9 @@ fn answer(
   // An offer is the one that was made for this request.
   claim before Reply.line(reply) {
     if reply is :offer(offer) {
-      last Update.offer_for(_, image, fields) returned made
+      last Update.offer_for(_, device) returned made
         and made == offer
-        and request is :offer(for_image, for_fields, _)
-        and for_image == image
-        and for_fields == fields
+        and request == :offer(device.image, device.fields, device.can_unpack)
     }
   }
 
@@ -68,7 +66,10 @@ fn answer(
   }
 
   match request {
-    :offer(image, fields, _) => connection.send(Reply.offer(update.offer_for(image, fields)).line())
+    :offer(image, fields, can_unpack) => {
+      offer = update.offer_for(Device { image, fields, can_unpack })
+      connection.send(Reply.offer(offer).line())
+    }
     :block(kind, file, index) => send_block(edit connection, kind, file, index)
     :publish(token, image, map) => {
       check_token(connection, token, tokens)
