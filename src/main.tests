@@ -566,6 +566,141 @@ test "a release withdraws a packed image, and keeps the plain one" {
   })
 }
 
+// ## When packing fails, and when many ask
+
+fn failed_packings(since: scenarios.Checkpoint) -> Int {
+  since.log_lines().count(line => line.contains("so it counts as plain"))
+}
+
+test "a file is offered plain while there's no room to save its packed copy" {
+  with_server(() => {
+    (a, b) = (firmware.a(), firmware.b())
+    table = firmware.table_of(a)
+    publish_samples([a, b])
+    (has, kind) =
+      each((unknown, "image"), (sum(a.image), "fields"), ("{sum(a.image)} {sum(table)}", "patch"))
+    plain = send("plain", "OFFER {has}\n")
+
+    set_disk_fault(:full)
+    since = checkpoint()
+    expect send("device", "OFFER {has} gzip\n") == plain and failed_packings(since) > 0
+    set_disk_fault(:ok)
+    _ = fetch_packed(
+      "next run",
+      send("next run", "OFFER {has} gzip\n"),
+      kind,
+      fetch("plain", plain),
+      b.image,
+    )
+  })
+}
+
+test "the whole image is still packed if the patch can't be saved" {
+  with_server(() => {
+    (a, b) = (firmware.a(), firmware.b())
+    publish_samples([a, b])
+    whole = send("blank", "OFFER {unknown} gzip\n")
+    set_disk_fault(:full)
+    expect send("device", "OFFER {sum(a.image)} gzip\n") == whole and not is_plain(whole, "image")
+  })
+}
+
+test "an update that began while its image couldn't be packed isn't stopped once it can" {
+  with_server(() => {
+    (older, table, newer) = publish_scattered_zeros()
+    patch = send("plain", "OFFER {sum(older)} {sum(table)}\n")
+    set_disk_fault(:full)
+    expect fetch("device", send("device", "OFFER {sum(older)} gzip\n")) == table
+
+    set_disk_fault(:ok)
+    if each(true, false) { _ = send("blank", "OFFER {unknown} gzip\n") }
+    expect send("device", "OFFER {sum(older)} {sum(table)} gzip\n") == patch
+
+    // The update after that one counts the image as packed.
+    offer = send("device", "OFFER {sum(older)} gzip\n")
+    expect fetch_packed("device", offer, "image", newer, newer) < table.size
+  })
+}
+
+fn wait_for_reply(connection: Str, request: Str) -> Text {
+  write_bytes(connection, request, 2m).bytes().utf8_lossy().trim_end()
+}
+
+test "a caller that has waited too long for a packed copy gets the plain file" {
+  with_server(() => {
+    image = "ab".repeat(500)
+    _ = publish("team", image)
+    set_disk_fault(:slow(25s))
+    since = checkpoint()
+    expect wait_for_reply("device", "OFFER {unknown} gzip\n") == whole_offer(image)
+    expect failed_packings(since) == 1
+  })
+}
+
+test "a fleet shares one packed copy, and others are served while it's made" {
+  with_server(() => {
+    image = "ab".repeat(500)
+    _ = publish("team", image)
+    set_disk_fault(:slow(15s))  // There's no time for a second save.
+    since = checkpoint()
+    (offers, _) = tasks.all(
+      () => tasks.map_index(20, i => wait_for_reply("device {i}", "OFFER {unknown} gzip\n")),
+      () => {
+        _ = tasks.sleep(1s)
+        expect fetch("plain", send("plain", "OFFER {unknown}\n")) == image
+      },
+    )
+
+    expect offers.all(offer => offer == offers[0]) and failed_packings(since) == 0
+    _ = fetch_packed("device 0", offers[0], "image", image, image)
+  })
+}
+
+test "a file isn't packed again after a restart, whether or not it shrank" {
+  with_server(() => {
+    _ = publish("team", each(copy "ab".repeat(500).bytes, noise(1_000, 1)))
+    offer = send("before", "OFFER {unknown} gzip\n")
+    power_loss()
+    start([])
+    set_disk_fault(:full, optional: true)  // Nothing should be written.
+    since = checkpoint()
+    _ = fetch("after", offer)
+    expect send("after", "OFFER {unknown} gzip\n") == offer and failed_packings(since) == 0
+  })
+}
+
+test "devices that ask while the team publishes leave no stale packed copy behind" {
+  with_server(() => {
+    (first, second) = ("ab".repeat(500), "cd".repeat(500))
+    _ = publish("team", first)
+    expect send("team", publish_line(second)) == "READY"
+    (offers, _) = simulate(
+      only: [],
+      () => tasks.all(
+        () => tasks.map_index(3, i => send("device-{i}", "OFFER {unknown} gzip\n")),
+        () => send("team", second + bare_map),
+      ),
+    )
+
+    expect offers.all(offer => offer.ends_with(" gzip 1000"))
+    expect send("late", "BLOCK image {sum(gzip.compress(first))} 0\n") == "ERR missing"
+    _ = fetch_packed("later", send("later", "OFFER {unknown} gzip\n"), "image", second, second)
+  })
+}
+
+// This runs many times, with a crash, a power loss or a failing disk at each write in turn.
+test "whatever fails while a file is packed, no offer is refused and the copy is whole" {
+  with_server(() => {
+    image = noise(17_000, 1) + List.filled(1_000, u8(0))
+    _ = publish("team", image)
+    reply = simulate(() => send("device", "OFFER {unknown} gzip\n"))
+    expect not reply.starts_with("ERR")
+    power_loss()
+    start([])
+    _ = fetch_packed("later", send("later", "OFFER {unknown} gzip\n"), "image", image, image)
+  })
+}
+
 // ## A damaged store
 
 // Changes one byte of the store's copy of a file, while the server is off.

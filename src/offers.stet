@@ -27,7 +27,8 @@ pub data Device { image: Checksum, fields: Checksum?, can_unpack: Bool }
 pub type Update { progress: Progress? = none }
 
 // The device with `image` was offered `table`, which brings its downloads to `total` bytes.
-data Progress { image: Checksum, table: Checksum, total: Size }
+// `left_plain` is the latest image, if that counted as plain though the device can unpack.
+data Progress { image: Checksum, table: Checksum, total: Size, left_plain: File? }
 
 // A download, and the image that it leads to.
 data Step { file: Parcel, latest: Parcel }
@@ -40,7 +41,10 @@ pub fn Update.new() -> Update {
 
 pub fn Update.offer_for(edit self, device: Device) -> Offer {
   // Every download that's offered is this device's next step, and has been counted.
-  claim before next_step(for_device) { for_device == device }
+  claim before next_step(for_device, left_plain) {
+    for_device == device and left_plain == (old self).progress_of(device)?.left_plain
+  }
+
   claim before Update.offer(_, for_device, step) {
     for_device == device and last next_step returned next and next == step
   }
@@ -50,7 +54,7 @@ pub fn Update.offer_for(edit self, device: Device) -> Offer {
       or (last Update.offer returned offer and offer == result)
   }
 
-  @offer(device, next_step(device) else return :current)
+  @offer(device, next_step(device, @progress_of(device)?.left_plain) else return :current)
 }
 
 // The team may have published since the device was offered its table. If the rest would now take
@@ -78,7 +82,16 @@ fn Update.offer(edit self, device: Device, step: Step) -> Offer {
   fetched = @fetched(device)
   if fetched + file.sent.size > latest.sent.size { fail Refusal.missing }
   @progress = if file.plain.kind is :fields {
-    Progress { image: device.image, table: file.plain.checksum, total: fetched + file.sent.size }
+    Progress {
+      image: device.image,
+      table: file.plain.checksum,
+      total: fetched + file.sent.size,
+      left_plain: if device.can_unpack and not latest.sent.is_packed() {
+        latest.plain
+      } else {
+        none
+      },
+    }
   } else {
     none
   }
@@ -87,23 +100,24 @@ fn Update.offer(edit self, device: Device, step: Step) -> Offer {
 }
 
 // A caller that doesn't come back with the table that it was offered is beginning another update.
-fn Update.fetched(self, device: Device) -> Size {
-  progress = @progress else return 0
-  if device.image == progress.image and device.fields == progress.table {
-    progress.total
-  } else {
-    0
-  }
+fn Update.progress_of(self, device: Device) -> Progress? {
+  progress = try @progress
+  if device.image == progress.image and device.fields == progress.table { progress } else { none }
 }
+
+fn Update.fetched(self, device: Device) -> Size { @progress_of(device)?.total else 0 }
 
 // What has to be made before a download can be chosen.
 type Job = compare(source: Release, latest: Release) | pack(File)
 
-// Returns none if the device is up to date.
-fn next_step(device: Device) -> Step? {
+// Returns none if the device is up to date. If its table was offered against an image that was
+// `left_plain`, a packed copy that has been made since mustn't lower its limit and so stop it.
+fn next_step(device: Device, left_plain: File?) -> Step? {
   // The answer is what was chosen for this device, which only does without what couldn't be made.
   claim before choose(_, for_device, failed) {
-    for_device == device and every job in failed { run_in_turn(job) returned false }
+    for_device == device and every job in failed {
+      (job is :pack(file) and file == left_plain) or run_in_turn(job) returned false
+    }
   }
 
   claim if succeeds {
@@ -115,6 +129,7 @@ fn next_step(device: Device) -> Step? {
   }
 
   var failed = List<Job>()
+  if left_plain is some(image) { failed.push(:pack(image)) }
   loop {
     match choose(database.state(), device, failed) {
       :empty => fail Refusal.empty
