@@ -818,13 +818,18 @@ test "no reply depends on what the functions are called" {
 
 // ## Against a plain model
 
-// Two of the images are nearly the same, and the third has nothing in common with them.
-type Picture = first | shifted | unrelated
+// Two of the images are nearly the same, and the third has nothing in common with them. The last
+// two pack well, and so does the patch between them.
+type Picture = first | shifted | unrelated | repeated | repeated_more
 
 // With `dense`, the field table is larger than the image.
 type Fields = no_fields | sparse | dense
 
-type Action = publish(Picture, Fields) | update(Picture, table: Fields?) | cut_power
+type Action =
+  | publish(Picture, Fields)
+  | update(Picture, table: Fields?, says_gzip: Bool)
+  | cut_power
+
 type Actions = List<Action> where it.size <= 12
 
 fn build_of(picture: Picture, fields: Fields) -> (maps.Build, Text) {
@@ -832,6 +837,9 @@ fn build_of(picture: Picture, fields: Fields) -> (maps.Build, Text) {
     :first => noise(200, 1)
     :shifted => noise(3, 2) + noise(200, 1)
     :unrelated => noise(90, 3)
+    :repeated => noise(100, 4) + List.filled(100, u8(7))
+    :repeated_more =>
+      noise(100, 4) + List.filled_by(300, at => u8(if at < 100 { 7 } else { at % 2 }))
   }
 
   map = match fields {
@@ -843,32 +851,45 @@ fn build_of(picture: Picture, fields: Fields) -> (maps.Build, Text) {
   (maps.parse(image, map), map)
 }
 
-// The files that a device should fetch. `source` is its release, if the server has that.
-fn expected_files(source: maps.Build?, table: [u8]?, latest: maps.Build) -> List<List<u8>> {
-  known = source else return [latest.image.bytes]
+fn as_sent(file: [u8], says_gzip: Bool) -> List<u8> {
+  packed = gzip.compress(file)
+  if says_gzip and packed.size < file.size { packed } else { copy file }
+}
+
+fn total_size(downloads: [List<u8>]) -> Int { downloads.sum(file => file.size) }
+
+// The files that a device should fetch, as they're sent. `source` is its release, if the server has
+// that.
+fn expected_files(
+  source: maps.Build?,
+  table: [u8]?,
+  latest: maps.Build,
+  says_gzip: Bool,
+) -> List<List<u8>> {
+  whole = as_sent(latest.image.bytes, says_gzip)
+  known = source else return [whole]
   if known.image.bytes == latest.image.bytes { return [] }
 
   patch = patches.make(known.image, latest.image, matching.find_moves(known, latest))
+  if patch.size >= latest.image.bytes.size { return [whole] }
   needed: List<List<u8>> = if table == known.image.field_table() {
-    [patch]
+    [as_sent(patch, says_gzip)]
   } else {
-    [known.image.field_table(), patch]
+    [as_sent(known.image.field_table(), says_gzip), as_sent(patch, says_gzip)]
   }
 
-  if needed.sum(file => file.size) < latest.image.bytes.size {
-    needed
-  } else {
-    [latest.image.bytes]
-  }
+  if total_size(needed) < whole.size { needed } else { [whole] }
 }
 
-// Takes the server's offers as a device does, and returns the files.
-fn fetched_files(connection: Str, image: [u8], table: [u8]?) -> List<List<u8>> {
-  offer = send(connection, "OFFER {sum(image)} {table.map(bytes => sum(bytes)) else ""}\n")
+// Takes the server's offers as a device does, and returns the files as they were sent.
+fn fetched_files(connection: Str, image: [u8], table: [u8]?, says_gzip: Bool) -> List<List<u8>> {
+  word = if says_gzip { "gzip" } else { "" }
+  offer = send(connection, "OFFER {sum(image)} {table.map(bytes => sum(bytes)) else ""} {word}\n")
   if offer == "CURRENT" { return [] }
   file = fetch(connection, offer)
   if not offer.starts_with("DOWNLOAD fields ") { return [file] }
-  [file, fetch(connection, send(connection, "OFFER {sum(image)} {sum(file)}\n"))]
+  plain = if is_plain(offer, "fields") { copy file } else { gzip.decompress(file, 1_000) }
+  [file, fetch(connection, send(connection, "OFFER {sum(image)} {sum(plain)} {word}\n"))]
 }
 
 test "the server agrees with a plain list of releases" (actions: Actions) {
@@ -882,15 +903,17 @@ test "the server agrees with a plain list of releases" (actions: Actions) {
           expect publish(connection, build.image.bytes, map) == "PUBLISHED {sum(build.image.bytes)}"
           published.push((picture, fields))
         }
-        :update(picture, fields) => {
+        :update(picture, fields, says_gzip) => {
           image = build_of(picture, :no_fields).0.image.bytes
           table = fields.map(had => build_of(picture, had).0.image.field_table())
           source = published
             .last_where(release => release.0 == picture)
             .map(release => build_of(release.0, release.1).0)
           latest = published[published.size - 1]
-          expect fetched_files(connection, image, table)
-            == expected_files(source, table, build_of(latest.0, latest.1).0)
+          target = build_of(latest.0, latest.1).0
+          fetched = fetched_files(connection, image, table, says_gzip)
+          expect fetched == expected_files(source, table, target, says_gzip)
+          expect total_size(fetched) <= total_size(expected_files(source, table, target, false))
         }
         :cut_power => {
           power_loss()
@@ -902,6 +925,22 @@ test "the server agrees with a plain list of releases" (actions: Actions) {
     for (picture, fields) in published {
       image = build_of(picture, fields).0.image.bytes
       expect fetch("archive", whole_offer(image)) == image
+    }
+  })
+}
+
+test "between any two releases, saying gzip takes the model's files and no more bytes" {
+  with_server(() => {
+    (older, newer, fields) = (each(Picture.all), each(Picture.all), each(Fields.all))
+    ((source, old_map), (latest, new_map)) = (build_of(older, fields), build_of(newer, fields))
+    _ = publish("team", source.image.bytes, old_map)
+    _ = publish("team", latest.image.bytes, new_map)
+    for table in [none, some(source.image.field_table())] {
+      packed = fetched_files("new", source.image.bytes, table, true)
+      plain = fetched_files("old", source.image.bytes, table, false)
+      expect packed == expected_files(source, table, latest, true)
+      expect plain == expected_files(source, table, latest, false)
+      expect total_size(packed) <= total_size(plain)
     }
   })
 }

@@ -1,11 +1,14 @@
 // These tests run the server and its callers together, each on a simulated machine.
 import file_details
+import gzip
 import io
 import tasks
-import server/scenarios { CommandResult, host }
+import server/scenarios { CommandResult, host, kill, set_disk_fault, start }
 import /share/checksums
 import /share/maps
+import /share/samples { Sample }
 import ./device/main as device
+import ./firmware
 import ./main as server
 import ./team/main as team
 
@@ -183,6 +186,8 @@ fn bytes_downloaded(result: CommandResult) -> Int {
   })
 }
 
+fn size_as_sent(image: [u8]) -> Size { min(image.size, gzip.compress(image).size) }
+
 test "an update that the team overtakes takes no more than the image that it's for" {
   with_programs(() => {
     first = release(1)
@@ -207,10 +212,10 @@ test "an update that the team overtakes takes no more than the image that it's f
 
     if result.exit_code == 0 {
       expect running() == second or running() == third
-      expect bytes_downloaded(result) <= (running() else []).size
+      expect bytes_downloaded(result) <= size_as_sent(running() else [])
     } else {
       expect result.stderr == "error: the server refused: it no longer has that download\n"
-      expect running() == first and bytes_downloaded(result) <= second.size
+      expect running() == first and bytes_downloaded(result) <= size_as_sent(second)
     }
 
     expect update().exit_code == 0 and running() == third
@@ -245,6 +250,72 @@ test "a device that says it's up to date still is after a power cut, whichever s
     expect update().exit_code == 0
     host("laptop").power_loss()
     expect running() == second
+  })
+}
+
+// ## Packed downloads
+
+fn release_sample(sample: Sample) {
+  host("desk").write_file("image", sample.image)
+  host("desk").write_file("map", sample.map)
+  expect publish().exit_code == 0
+}
+
+// Returns how many bytes a line says were downloaded, of a file that was packed.
+fn packed_size(line: Str, kind: Str, plain_size: Size) -> Int {
+  size = (line.words().get(2) else "").to_int() else panic("no size in {line}")
+  expect line == "downloaded {kind}: {size} bytes ({plain_size} unpacked)"
+  size
+}
+
+test "a table and a patch that were saved plain are sent packed, and the device keeps them plain" {
+  with_programs(() => {
+    (a, b) = (firmware.a(), firmware.b())
+    for sample in [a, b] { release_sample(sample) }
+    request = "OFFER {checksums.text(checksums.of(a.image))} {checksums.text(checksums.of(firmware.table_of(a)))}\n"
+    offer = scenarios.write_bytes("old device", request, 10s).bytes().utf8_lossy()
+    ["DOWNLOAD", "patch", _, digits, _] = offer.words().list() else panic("no plain patch")
+    kill()
+    start([])
+
+    laptop = host("laptop")
+    laptop.write_file("flash/a.bin", a.image)
+    lines = update().stdout.lines().map(line => Text(line))
+    expect packed_size(lines[0], "fields", 8_002) < 200
+    expect packed_size(lines[1], "patch", digits.to_int() else panic("no size")) < 12_000
+    expect laptop.read_file("flash/active") == "b\n" and slot("b") == b.image
+    expect laptop.read_file_bytes("flash/a.fields") == firmware.table_of(a)
+    expect laptop.read_file_bytes("flash/b.fields") == firmware.table_of(b)
+  })
+}
+
+test "a packed download goes on across a restart of the server" {
+  with_programs(() => {
+    a = firmware.a()
+    release_sample(a)
+    expect downloads("another") == ["image"]
+
+    // The server has saved its packed copy, so these are the laptop's writes, one for each block.
+    cut_off = simulate(replay: "error(Disk.write_at, 4, failed(other))", () => update())
+    expect cut_off.exit_code == 1 and running() is none
+    kill()
+    start([])
+
+    expect update().stdout
+      .lines()[0]
+      .ends_with("(256000 unpacked), of which 49152 were kept from an earlier try")
+    expect running() == a.image
+  })
+}
+
+test "a blank device gets the plain image if the server has no room for a packed copy" {
+  with_programs(() => {
+    b = firmware.b()
+    for sample in [firmware.a(), b] { release_sample(sample) }
+    set_disk_fault(:full)
+    result = update()
+    expect result.exit_code == 0 and result.stdout.starts_with("downloaded image: 288000 bytes\n")
+    expect running() == b.image
   })
 }
 

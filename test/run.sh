@@ -40,11 +40,38 @@ expect_patch_under() {
   [ "$size" -lt "$2" ] || fail "the patch for $1 has $size bytes"
 }
 
+# Prints what the server offers for the words in $1, and saves that file's blocks in $2.
+fetch() {
+  exec 3<> "/dev/tcp/127.0.0.1/$PORT"
+  echo "OFFER $1" >&3
+  read -r _ kind checksum size rest <&3
+  for index in $(seq 0 $(((size - 1) / 16384))); do
+    echo "BLOCK $kind $checksum $index" >&3
+    read -r _ length _ <&3
+    dd bs="$length" count=1 iflag=fullblock status=none <&3
+  done > "$2"
+  exec 3<&-
+  echo "$kind $checksum $size $rest"
+}
+
+sum() { sha256sum "$1" | cut -d ' ' -f 1; }
+
 for n in 1 2 3; do "$BIN/team" sample "v$n.bin" "v$n.map" --release "$n"; done
 
 start_server
 publish v1
 update laptop image v1
+
+echo "The system's gzip unpacks a packed image, and a caller that doesn't ask for that gets it plain."
+unknown=$(printf '0%.0s' $(seq 64))
+offer=$(fetch "$unknown gzip" packed.gz)
+[ "$offer" = "image $(sum packed.gz) $(wc -c < packed.gz) $(sum v1.bin) gzip $(wc -c < v1.bin)" ] ||
+  fail "the packed offer was '$offer'"
+gzip -dc packed.gz > unpacked.bin
+cmp unpacked.bin v1.bin
+fetch "$unknown" plain.bin > /dev/null
+cmp plain.bin v1.bin
+
 publish v2
 
 echo "A confirmed release outlasts a kill."
@@ -74,6 +101,7 @@ for n in 1 2; do
 done
 publish large1
 update workstation image large1
+grep -q "($limit unpacked)" workstation.log || fail "the largest image wasn't packed"
 publish large2
 
 echo "A server that's too short of memory to make the patch sends the whole image."
@@ -99,6 +127,7 @@ head -c "$limit" /dev/urandom > noise.bin
 cp large2.map noise.map
 publish noise
 update workstation image noise
+grep -q "image: $limit bytes$" workstation.log || fail "an image that doesn't shrink was packed"
 
 echo "One more byte is refused."
 echo >> noise.bin
