@@ -17,6 +17,7 @@ pub fn pack(plain: [u8]) -> List<u8>? {
 // This stops once it's past `plain_size`, however much more the bytes would unpack to.
 pub fn unpack(packed: [u8], plain_size: Size) -> List<u8> {
   claim if succeeds { result.size == plain_size }
+  claim never panics
 
   plain = gzip.decompress(packed, max_output: plain_size) catch e {
     fail if e is :too_big { UnpackError.wrong_size } else { UnpackError.not_gzip }

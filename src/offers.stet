@@ -78,6 +78,11 @@ fn Update.offer(edit self, device: Device, step: Step) -> Offer {
     }
   }
 
+  // An image is only left plain for the next offer if that's how it counted in this one.
+  claim if succeeds and @progress?.left_plain is some(image) {
+    image == step.latest.plain and not step.latest.sent.is_packed()
+  }
+
   Step { file, latest } = step
   fetched = @fetched(device)
   if fetched + file.sent.size > latest.sent.size { fail Refusal.missing }
@@ -153,6 +158,11 @@ fn choose(state: State, device: Device, failed: [Job]) -> Choice {
       and step.file.sent.size <= step.latest.sent.size
       and as_sent(state, device, failed, step.file.plain) == step.file
       and as_sent(state, device, failed, step.latest.plain) == step.latest
+  }
+
+  // **Plain unless asked,** whatever has been packed for others.
+  claim if not device.can_unpack and state.is_valid() and result is :download(step) {
+    not step.file.sent.is_packed()
   }
 
   // **An unknown checksum gets the whole image.**
@@ -258,6 +268,29 @@ fn next_download(image: Parcel, patch: Parcel, missing: Parcel?) -> Parcel {
   match missing {
     none => if patch.sent.size < image.sent.size { patch } else { image }
     some(table) => if table.sent.size + patch.sent.size < image.sent.size { table } else { image }
+  }
+}
+
+// **Saying `gzip` never takes more bytes,** and leads to the same image, whichever files couldn't
+// be packed. This compares two devices that differ in nothing else, between two changes to the
+// store.
+pub proof fn gzip_takes_no_more(state: State, image: Checksum, fields: Checksum?, failed: [Job]) {
+  require state.is_valid()
+  claim if choose(state, Device { image, fields, can_unpack: false }, failed) is :download(plain)
+      and choose(state, Device { image, fields, can_unpack: true }, failed) is :download(packed) {
+    packed.latest.plain == plain.latest.plain
+      and update_size(state, Device { image, fields, can_unpack: true }, failed, packed)
+        <= update_size(state, Device { image, fields, can_unpack: false }, failed, plain)
+  }
+}
+
+// The bytes of the `first` download, and of the one that follows if that's a table.
+fn update_size(state: State, device: Device, failed: [Job], first: Step) -> Int {
+  with_table = Device { ..device, fields: first.file.plain.checksum }
+  if first.file.plain.kind is :fields and choose(state, with_table, failed) is :download(second) {
+    first.file.sent.size + second.file.sent.size
+  } else {
+    first.file.sent.size
   }
 }
 

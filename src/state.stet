@@ -99,7 +99,7 @@ pub State is saved_state.Stored {
 // Publishing an image again makes it the latest, and replaces its map.
 pub fn State.publish(edit self, image: Blob, map: Blob, fields: Blob) {
   require image.file.kind is :image, map.file.kind is :map, fields.file.kind is :fields
-  require not image.file.is_packed()
+  require not image.file.is_packed(), not fields.file.is_packed()
   claim @latest == Release { image: image.file, map: map.file, fields: fields.file }
   claim if (old self).is_valid() { @is_valid() and @keeps_images_of(old self) }
 
@@ -118,13 +118,9 @@ pub fn State.publish(edit self, image: Blob, map: Blob, fields: Blob) {
 
 // The plain files that some device could be offered now.
 fn State.offered_files(self) -> Set<FileName> {
-  var offered = Set<FileName>()
+  var offered = @saved_patches()
   for release in @releases.all().values() {
     offered.add(name_of(if release == @latest { release.image } else { release.fields }))
-  }
-
-  for comparison in @comparisons.all().values() {
-    if comparison.patch is some(patch) { offered.add(name_of(patch)) }
   }
 
   offered
@@ -176,6 +172,9 @@ pub fn State.save_comparison(edit self, finding: Finding) {
 
 // What's sent for this file to a caller that can unpack, or none if it hasn't been packed yet.
 pub fn State.parcel(self, plain: File) -> Parcel? {
+  spec saved = @parcels.row(name_of(plain))
+  claim result == if saved?.plain == plain { saved } else { none }
+
   parcel = try @parcels.get(name_of(plain))
   if parcel.plain == plain { parcel } else { none }
 }
@@ -285,13 +284,30 @@ fn State.used_files(self) -> Set<FileName> {
     used.add(name_of(release.fields))
   }
 
-  for comparison in @comparisons.all().values() {
-    if comparison.patch is some(patch) { used.add(name_of(patch)) }
+  used.union(@saved_patches()).union(@sent_files())
+}
+
+fn State.saved_patches(self) -> Set<FileName> {
+  claim every image: Checksum {
+    if @comparisons.row(image)?.patch is some(patch) { result.has(name_of(patch)) }
   }
 
-  for parcel in @parcels.all().values() { used.add(name_of(parcel.sent)) }
+  var names = Set<FileName>()
+  for comparison in @comparisons.all().values() {
+    if comparison.patch is some(patch) { names.add(name_of(patch)) }
+  }
 
-  used
+  names
+}
+
+fn State.sent_files(self) -> Set<FileName> {
+  claim every name: FileName {
+    if @parcels.row(name) is some(parcel) { result.has(name_of(parcel.sent)) }
+  }
+
+  var names = Set<FileName>()
+  for parcel in @parcels.all().values() { names.add(name_of(parcel.sent)) }
+  names
 }
 
 fn name_of(file: File) -> FileName {
@@ -377,21 +393,23 @@ pub spec fn State.is_valid(self) -> Bool {
 
 // Whether what's sent is the file itself, or fewer bytes that a device unpacks to that file.
 pub spec fn Parcel.is_right(self) -> Bool {
-  @sent == @plain
-    or (@sent.kind == @plain.kind
-      and @sent.plain_size == @plain.size
-      and @sent.size < @plain.size
-      and any packed: List<u8> {
-        @sent.is_of(packed)
-          and packing.unpack(packed, @plain.size) returns contents
-          and @plain.is_of(contents)
-      })
+  @sent == @plain or (@sent.size < @plain.size and unpacks_to(@sent, @plain))
+}
+
+// The first `returns` makes this false, and not undefined, if unpacking would run out of memory.
+spec fn unpacks_to(packed: File, plain: File) -> Bool {
+  packed.kind == plain.kind and packed.plain_size == plain.size and any contents: List<u8> {
+    packed.is_of(contents)
+      and packing.unpack(contents, plain.size) returns _
+      and packing.unpack(contents, plain.size) returns unpacked
+      and plain.is_of(unpacked)
+  }
 }
 
 // Whether a device with the source's image and field table gets the target's from this patch. Each
 // is known by its size and checksum.
 pub spec fn is_patch_between(patch: File, source: Release, target: Release) -> Bool {
-  patch.kind is :patch and any before: Firmware {
+  patch.kind is :patch and not patch.is_packed() and any before: Firmware {
     any contents: List<u8> {
       source.is_of(before)
         and patch.is_of(contents)
@@ -406,7 +424,10 @@ pub spec fn Release.is_of(self, firmware: Firmware) -> Bool {
 }
 
 pub spec fn Release.has_right_kinds(self) -> Bool {
-  is_plain_image(@image) and @map.kind is :map and @fields.kind is :fields
+  is_plain_image(@image)
+    and @map.kind is :map
+    and @fields.kind is :fields
+    and not @fields.is_packed()
 }
 
 pub spec fn State.has_file(self, file: File) -> Bool { @files.row(name_of(file)) is not none }
