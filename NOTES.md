@@ -27,7 +27,7 @@
 - If the server can't make or save a packed copy, or a caller has waited 20 s for one, it logs that and treats the file as one that doesn't shrink, for that offer. The next offer tries again.
 - If an image was counted as plain when a caller that says `gzip` was offered its table, it still is when that caller comes back for the patch. Otherwise a late packed copy could stop the update.
 - A release removes the packed copies of all but the latest image and the field tables of the other images. A caller that was fetching one is told `missing`. A file that's needed again, as after a rollback, is packed again.
-- A device takes what the system's gzip takes without complaint, including several streams in a row and zeros at the end.
+- Like the system's gzip, a device accepts several gzip streams in a row, and zeros after the last.
 - A device exits with 1 if a packed file's plain size is 0 or over 32 MiB, or if it isn't valid gzip or unpacks to any other size. Its slots and tables are then as they were before that download.
 - A device that lacks its field table fetches all of it before a patch, even for a tiny change. One that has just been given a whole image lacks it.
 - If the server lacks the memory to make a patch, can't save it, or finds that an image or its fields no longer match their checksums, it logs that and offers the whole image.
