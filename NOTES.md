@@ -1,19 +1,21 @@
 # Notes
 
 ## Open questions
-- **Should a plain download that was cut off be finished plain, once the server has a packed copy?** That can happen after the server couldn't pack the file, or when a device first learns to say `gzip`. It's then offered the packed file, as the ticket says, and begins that afresh, as it does whenever its offer changes. To prefer the blocks that it has, it would have to tell the server of them.
+- **Should a device that was last updated by an older `device` go back unchecked?** That program kept no checksum of the image that it left, and its spare slot may hold one that's damaged, or that a failed update wrote. Rule 4 outranks going back, so such a device refuses until an update has switched its slots again.
 
 ## Rules that must always hold
 1. A patch gives me exactly the new image, even where every prediction is wrong.
 2. An address or a jump that no longer fits its field is never wrapped or cut short.
 3. An update never takes more bytes than the whole image as it would be sent to me, packed or plain, and I get the whole image if the server doesn't know mine.
-4. My device always has a good image to start from. An update writes only the spare slot, and switches to it only once its checksum is right. That holds even if it can't read its image or its field table.
+4. My device always has a good image to start from. An update writes only the spare slot, and switches to it only once its checksum is right. That holds even if it can't read its image or its field table. Going back also switches only to a slot whose checksum is right.
 5. A download that's cut off goes on from the blocks that I have, and a damaged block is never used.
 6. Only the team can publish, and an image that the server has confirmed is never lost or changed.
 7. No reply gives away a map's text, or the name of a function in one.
 8. If a release only adds, only removes or only reorders functions, and no two have the same code, their sharing names doesn't make my patch larger.
 9. Saying `gzip` never makes my update take more bytes, and I end up with exactly the same image.
 10. A device that doesn't say `gzip` is never offered a packed file, whatever other devices have asked for.
+11. Going back changes neither image, and costs me no field table and no block that I've already downloaded.
+12. After going back, an update still gives me exactly the latest image.
 
 ## Other rules
 - Publishing an older image again rolls every device back to it, since a repeated release and a rollback are the same request. Publishing an image with another map replaces its map.
@@ -44,4 +46,9 @@
 - A block of an unfinished download that can't be read back is fetched again.
 - An update stops at a file that it can't write, and at a spare slot that it can't read back.
 - A device's folder may be reached through a symbolic link, but an update stops if a file that it needs there is one.
-- A second update of the same device waits up to a minute for the first.
+- An update or `--back` waits up to a minute for another of either on the same device.
+- Each switch of slots first saves the checksums of the image that it goes to and the one that it leaves. If they're missing, damaged or can't be read, `--back` refuses, and an update goes on without them.
+- An image that the device left counts by the checksum that it had when the device switched to it, so one that was damaged while it ran isn't gone back to. One that the device never switched to, as from the factory, or that the server had a patch for, counts as the update found it.
+- `--back` doesn't read the active image, so it works though that's damaged or can't be read.
+- `--back` doesn't create a folder that isn't there.
+- If the disk fails as `--back` switches, the device puts `active` back. If that fails too, it exits with 1 and says that either slot may be active.
