@@ -467,3 +467,19 @@ test "whatever else fails, a device that can't read a file never writes its acti
     expect update().exit_code == 0 and running() == second
   })
 }
+
+// ## Going back
+
+fn sum(image: [u8]) -> Text { checksums.text(checksums.of(image)) }
+
+test "an update saves the checksums of the image that it installs and of any that it leaves" {
+  with_programs(() => {
+    first = release(1)
+    _ = downloads()
+    expect host("laptop").read_file("flash/b.history") == "{sum(first)}\n"
+
+    second = release(2)
+    _ = downloads()
+    expect host("laptop").read_file("flash/a.history") == "{sum(second)} {sum(first)}\n"
+  })
+}

@@ -10,7 +10,7 @@ import /share/packing
 import /share/patches
 import /share/protocol { Offer }
 import ./download { Download }
-import ./slots { Flash, Journal }
+import ./slots { Flash, Journal, Leaving }
 
 // Nothing writes an image or switches slots but Flash.install, whose claims say when it may.
 claim never uses slots.Flash.write_image except [slots.Flash.install]
@@ -22,6 +22,7 @@ claim never uses files except [
   slots.Flash.write_image,
   slots.Flash.activate,
   slots.Flash.save_field_table,
+  slots.Flash.save_history,
   slots.Flash.discard_journal,
   download.fetch,
 ]
@@ -44,7 +45,7 @@ fn update(flash: Flash, edit server: Client) {
   }
 
   // The slot is checked against what the server last promised.
-  claim before slots.Flash.install(_, _, _, expected) {
+  claim before slots.Flash.install(_, _, _, expected, _) {
     last ask returned offer and offer is :download(_, latest) and latest == expected
   }
 
@@ -56,7 +57,7 @@ fn update(flash: Flash, edit server: Client) {
       and (told_table else []) == old_table
   }
 
-  claim before slots.Flash.install(_, new_image, new_table, _) {
+  claim before slots.Flash.install(_, new_image, new_table, _, _) {
     if last patches.apply_on_device returned some(made) {
       new_image == made.image and new_table == made.field_table
     }
@@ -87,11 +88,14 @@ fn update(flash: Flash, edit server: Client) {
 
   :download(file, latest) = offer else return Console.print("up to date")
   match file.kind {
-    :image => flash.install(fetch(flash, edit server, file), none, latest)
+    :image => {
+      leaving: Leaving = if image.is_empty() { :nothing } else { :unknown(checksum) }
+      flash.install(fetch(flash, edit server, file), none, latest, leaving)
+    }
     :patch => {
       built = patches.apply_on_device(image, table else [], fetch(flash, edit server, file))
         else fail error.other("the patch doesn't apply")
-      flash.install(built.image, built.field_table, latest)
+      flash.install(built.image, built.field_table, latest, :published(checksum))
     }
     :fields | :map => fail client.unexpected_reply()
   }

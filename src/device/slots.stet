@@ -1,11 +1,12 @@
 // A device's flash, as a folder. a.bin and b.bin are its slots, and `active` names the one that it
 // starts from. Beside each slot is the image's field table, which is only a cache: the server sends
-// it again if it's missing, wrong or can't be read.
+// it again if it's missing, wrong or can't be read. There's also the slot's History.
 import error
 import file_details
 import io
 import sha256
 import /share/checksums { Checksum }
+import ./history { History }
 
 pub type Slot = a | b
 
@@ -51,7 +52,7 @@ pub fn Flash.open_journal(self, journal: Journal) -> io.File {
 
 pub fn Flash.discard_journal(self, journal: Journal) { @folder.remove(journal.file_name) }
 
-// What the device finds of a file that the server can send again.
+// What the device finds of a file that an update can do without.
 pub type Stored = found(List<u8>) | missing | unreadable
 
 pub fn Stored.contents(take self) -> List<u8>? {
@@ -80,8 +81,29 @@ pub fn Flash.save_field_table(self, slot: Slot, table: [u8]) {
   @folder.save("{slot.name}.fields", table)
 }
 
+// Only the active slot's history counts. The other's may be for a switch that never happened.
+fn Flash.history(self) -> History? {
+  history.parse(try @look_for("{@active.name}.history").contents())
+}
+
+fn Flash.save_history(self, slot: Slot, saved: History) {
+  @folder.save("{slot.name}.history", saved.text())
+}
+
+// What an update knows of the active image. It's `published` if the server has a patch for it.
+pub type Leaving = nothing | unknown(Checksum) | published(Checksum)
+
+// An image that the server doesn't know may have been damaged since the device switched to it.
+fn Flash.sound_checksum(self, leaving: Leaving) -> Checksum? {
+  match leaving {
+    :published(checksum) => checksum
+    :unknown(checksum) => @history()?.current else checksum
+    :nothing => @history()?.current
+  }
+}
+
 // Builds the image in the spare slot, and switches to that slot if it reads back as `expected`.
-pub fn Flash.install(self, image: [u8], table: [u8]?, expected: Checksum) {
+pub fn Flash.install(self, image: [u8], table: [u8]?, expected: Checksum, leaving: Leaving) {
   // **A good image to start from.** The active slot isn't written, and the spare one only takes
   // over once it has been found to hold the expected image.
   claim before Flash.write_image(_, slot, _) { slot != @active and not Flash.holds called }
@@ -100,6 +122,7 @@ pub fn Flash.install(self, image: [u8], table: [u8]?, expected: Checksum) {
   @write_image(spare, image)
   if not @holds(spare, expected) { fail error.other("the new image has the wrong checksum") }
   if table is some(fields) { @save_field_table(spare, fields) }
+  @save_history(spare, History { current: expected, previous: @sound_checksum(leaving) })
   @activate(spare)
 }
 
