@@ -483,3 +483,109 @@ test "an update saves the checksums of the image that it installs and of any tha
     expect host("laptop").read_file("flash/a.history") == "{sum(second)} {sum(first)}\n"
   })
 }
+
+fn go_back(options: Str = "") -> CommandResult {
+  host("laptop").run_command("flash --back{options}", program: "device")
+}
+
+fn switched(name: Str, image: [u8]) -> CommandResult {
+  CommandResult { exit_code: 0, stdout: "slot {name} is now active, with {sum(image)}\n" }
+}
+
+fn refused(reason: Str) -> CommandResult {
+  CommandResult { exit_code: 1, stderr: "error: can't go back, since {reason}\n" }
+}
+
+const no_record = "the device has no record of an earlier image"
+
+// Takes the blank laptop through two releases. It then runs the second from slot a.
+fn updated_twice() -> (List<u8>, List<u8>) {
+  first = release(1, function_count: 8)
+  _ = downloads()
+  second = release(2, function_count: 8)
+  _ = downloads()
+  (first, second)
+}
+
+fn images_and_tables() -> List<List<u8>?> {
+  ["a.bin", "b.bin", "a.fields", "b.fields"].map(file => {
+    host("laptop").read_file_bytes("flash/{file}")
+  })
+}
+
+test "a device goes back without a server, and keeps its images and tables" {
+  with_programs(() => {
+    (first, _) = updated_twice()
+    before = images_and_tables()
+    kill()
+    expect go_back(each("", " --server 127.0.0.1:1", " --server nonsense")) == switched("b", first)
+    expect host("laptop").read_file("flash/active") == "b\n" and images_and_tables() == before
+  })
+}
+
+test "going back again returns to the image that was left" {
+  with_programs(() => {
+    (first, second) = updated_twice()
+    expect go_back() == switched("b", first)
+    expect go_back() == switched("a", second) and running() == second
+    expect go_back() == switched("b", first) and running() == first
+  })
+}
+
+test "after going back, a device is patched to the latest, even if that's the image that it left" {
+  with_programs(() => {
+    (first, second) = updated_twice()
+    _ = go_back()
+    latest = if each(true, false) { release(3, function_count: 8) } else { second }
+    expect downloads() == ["patch"] and running() == latest and slot("a") == latest
+    expect go_back() == switched("b", first)
+  })
+}
+
+test "a device that was found to be up to date can still go back" {
+  with_programs(() => {
+    (first, _) = updated_twice()
+    expect update().stdout == "up to date\n"
+    expect go_back() == switched("b", first)
+  })
+}
+
+test "a device from the factory can go back once it has been updated, by a patch or a whole image" {
+  with_programs(() => {
+    published = release(1)
+    first = each(published, copy "never published".bytes)
+    host("laptop").write_file("flash/a.bin", first)
+    expect go_back() == refused(no_record) and running() == first
+
+    second = release(2)
+    expect update().exit_code == 0 and slot("b") == second
+    expect go_back() == switched("a", first)
+  })
+}
+
+test "a blank device can't go back, even after its first update" {
+  with_programs(() => {
+    missing = go_back()
+    expect missing.exit_code == 1 and missing.stdout == "" and missing.stderr.contains("flash")
+    expect host("laptop").run_function(() => io.stat("flash")) is none
+
+    host("laptop").run_function(() => io.make_folders("flash"))
+    expect go_back() == refused(no_record)
+
+    if each(true, false) { host("laptop").write_file("flash/a.bin", "") }
+    first = release(1)
+    _ = downloads()
+    expect go_back() == refused(no_record) and running() == first
+  })
+}
+
+test "without --back, a device needs a server's address" {
+  with_programs(() => {
+    (arguments, problem) = each(
+      ("flash", "is needed"),
+      ("flash --server nonsense", "has to be HOST:PORT, with both parts"),
+    )
+    expect host("laptop").run_command(arguments, program: "device")
+      == CommandResult { exit_code: 2, stderr: "error: --server {problem}\n" }
+  })
+}

@@ -1,4 +1,4 @@
-// Brings a device's firmware up to date.
+// Brings a device's firmware up to date, or switches it back to what it ran before.
 import cli
 import error
 import settings
@@ -12,9 +12,10 @@ import /share/protocol { Offer }
 import ./download { Download }
 import ./slots { Flash, Journal, Leaving }
 
-// Nothing writes an image or switches slots but Flash.install, whose claims say when it may.
+// Nothing writes an image but Flash.install, or switches slots but that and Flash.go_back. Their
+// claims say when they may.
 claim never uses slots.Flash.write_image except [slots.Flash.install]
-claim never uses slots.Flash.activate except [slots.Flash.install]
+claim never uses slots.Flash.activate except [slots.Flash.install, slots.Flash.go_back]
 
 claim never uses files except [
   files.read,
@@ -30,10 +31,11 @@ claim never uses files except [
 // Updates the firmware in FLASH, a folder that stands for the device's two slots.
 data Options {
   flash: cli.File,
-  server: settings.Peer,  // the firmware server
+  server: cli.Setting?,  // the firmware server, which is needed unless --back is given
+  back: Bool,            // switch back to the image that the device ran before, without a server
 }
 
-Options is cli.Cli { flash as "FLASH" }
+Options is cli.Cli { flash as "FLASH", server as "--server HOST:PORT" }
 
 fn update(flash: Flash, edit server: Client) {
   // **One file, or a field table and then a patch,** whatever the server offers.
@@ -101,7 +103,16 @@ fn update(flash: Flash, edit server: Client) {
   }
 
   for journal in Journal.all { flash.discard_journal(journal) }
-  Console.print("slot {flash.active.other().name} is now active, with {checksums.text(latest)}")
+  report_switch(flash, latest)
+}
+
+fn go_back(path: Path) {
+  flash = slots.open(path, create: false)
+  report_switch(flash, flash.go_back())
+}
+
+fn report_switch(flash: Flash, image: Checksum) {
+  Console.print("slot {flash.active.other().name} is now active, with {checksums.text(image)}")
 }
 
 fn ask(edit server: Client, image: Checksum, table: [u8]?) -> Offer {
@@ -128,7 +139,13 @@ fn unpack(packed: [u8], plain_size: Size) -> List<u8> {
 
 fn main() {
   options = cli.read<Options>("device")
-  flash = slots.open(options.flash.path())
-  var server = client.connect(options.server)
+  if options.back { return go_back(options.flash.path()) }
+
+  // Going back ignores --server, so it's only checked here.
+  address = options.server else fail cli.invalid("device", "--server is needed")
+  peer = settings.parse_peer(address.setting())
+    else fail cli.invalid("device", "--server has to be HOST:PORT, with both parts")
+  flash = slots.open(options.flash.path(), create: true)
+  var server = client.connect(peer)
   update(flash, edit server)
 }

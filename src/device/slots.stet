@@ -14,12 +14,12 @@ pub fn Slot.other(self) -> Slot {
   if self is :a { :b } else { :a }
 }
 
-// Only one update at a time can have the folder open. An io.Folder follows no symbolic link, which
+// Only one run at a time can have the folder open. An io.Folder follows no symbolic link, which
 // could make the active slot and another file one and the same.
 pub unique type Flash { folder: io.Folder, _lock: io.Lock, pub readonly active: Slot }
 
-pub fn open(path: Path) -> Flash {
-  folder = io.Folder.open_or_create(path)
+pub fn open(path: Path, create: Bool) -> Flash {
+  folder = if create { io.Folder.open_or_create(path) } else { io.Folder.open_to_edit(path) }
   lock = folder.lock(wait: 1m)
   folder.sync()  // An earlier run may have switched slots, and stopped before that was durable.
   active = read_active(folder)
@@ -126,6 +126,21 @@ pub fn Flash.install(self, image: [u8], table: [u8]?, expected: Checksum, leavin
   @activate(spare)
 }
 
+// Switches to the spare slot if it still has the image that the device ran before, and returns
+// that image's checksum.
+pub fn Flash.go_back(self) -> Checksum {
+  spare = @active.other()
+  History { current, previous: some(previous) } = @history()
+    else fail error.other("can't go back, since the device has no record of an earlier image")
+  if not @holds(spare, previous) {
+    fail error.other("can't go back, since slot {spare} no longer has the image that ran before")
+  }
+
+  @save_history(spare, History { current: previous, previous: current })
+  @activate(spare)
+  previous
+}
+
 fn Flash.write_image(self, slot: Slot, image: [u8]) { @folder.save("{slot.name}.bin", image) }
 
 fn Flash.read_back(self, slot: Slot) -> List<u8> { @folder.read("{slot.name}.bin") }
@@ -140,5 +155,5 @@ fn Flash.holds(self, slot: Slot, checksum: Checksum) -> Bool {
   checksums.of(@read_back(slot)) == checksum
 }
 
-// This is the one step at which an update takes effect, and a power cut can't leave it half done.
+// This is the one step at which a switch takes effect, and a power cut can't leave it half done.
 fn Flash.activate(self, slot: Slot) { @folder.save("active", "{slot.name}\n") }
