@@ -589,3 +589,62 @@ test "without --back, a device needs a server's address" {
       == CommandResult { exit_code: 2, stderr: "error: --server {problem}\n" }
   })
 }
+
+test "whatever fails, going back leaves both images whole, and its exit code says which one runs" {
+  with_programs(() => {
+    (first, second) = updated_twice()
+    before = images_and_tables()
+    result = simulate(() => go_back())
+    if each(true, false) {
+      host("laptop").power_loss()
+      host("laptop").start()
+    }
+
+    expect images_and_tables() == before
+    if result.exit_code == 0 {
+      expect result == switched("b", first) and running() == first
+    } else if result.exit_code == 1 and not result.stderr.contains("either slot may be active") {
+      expect result.stdout == "" and running() == second
+    }
+
+    // Wherever it stopped, the way to the other image is still open.
+    has_switched = running() == first
+    expect go_back() == if has_switched { switched("a", second) } else { switched("b", first) }
+  })
+}
+
+fn has_a_sync_failed() -> Bool {
+  Disk.sync_yielding.calls.any(call => call.result is :failed(_))
+}
+
+test "a device that meets one failed sync as it goes back stays on its slot" {
+  with_programs(() => {
+    (first, second) = updated_twice()
+
+    // It syncs its folder, and then a file and the folder for each of the history and `active`.
+    host("laptop").set_disk_fault(:error_after(each(0..5)))
+    (result, _) = tasks.all(
+      () => go_back(),
+      () => {
+        while not has_a_sync_failed() { _ = tasks.sleep(100us) }
+        host("laptop").set_disk_fault(:ok)
+      },
+    )
+
+    expect result.exit_code == 1 and not result.stderr.contains("either slot may be active")
+    expect result.stdout == "" and running() == second
+    expect go_back() == switched("b", first)
+  })
+}
+
+test "a device whose disk goes on failing says if it can't tell which slot it will start from" {
+  with_programs(() => {
+    (_, second) = updated_twice()
+    syncs = each(0..5)
+    host("laptop").set_disk_fault(:error_after(syncs))
+    result = go_back()
+    expect result.exit_code == 1 and result.stdout == ""
+    expect result.stderr.contains("either slot may be active") == (syncs == 4)
+    if syncs < 4 { expect running() == second }
+  })
+}

@@ -137,8 +137,17 @@ pub fn Flash.go_back(self) -> Checksum {
   }
 
   @save_history(spare, History { current: previous, previous: current })
-  @activate(spare)
+  @activate(spare) catch e {
+    // It may have failed after it replaced the file, and a retry would then go forward again.
+    @undo_switch() catch _ { fail error.other("{e}, so either slot may be active") }
+    fail e
+  }
+
   previous
+}
+
+fn Flash.undo_switch(self) {
+  if read_active(@folder) != @active { @activate(@active) }
 }
 
 fn Flash.write_image(self, slot: Slot, image: [u8]) { @folder.save("{slot.name}.bin", image) }
