@@ -146,7 +146,9 @@ test "two updates at once on one device leave its old image in the spare slot" {
   })
 }
 
-const flash_files: List<Text> = ["a.bin", "b.bin", "a.fields", "b.fields", "active", "download"]
+const flash_files: List<Text> = [
+  "a.bin", "b.bin", "a.fields", "b.fields", "a.history", "b.history", "active", "download",
+]
 
 test "whichever two of a device's files are linked, an update leaves the active slot alone" {
   with_programs(() => {
@@ -243,7 +245,7 @@ test "a device that says it's up to date still is after a power cut, whichever s
   with_programs(() => {
     host("laptop").write_file("flash/a.bin", release(1, function_count: 8))
     second = release(2, function_count: 8)
-    host("laptop").set_disk_fault(:error_after(each(0..20)))
+    host("laptop").set_disk_fault(:error_after(each(0..22)))
     _ = update()
     host("laptop").set_disk_fault(:ok)
 
@@ -445,7 +447,7 @@ test "whichever read fails, an update only stops if it was of `active` or of the
 test "an update stops at a file that it can't write" {
   with_programs(() => {
     (first, _) = two_releases()
-    file = each("a.fields", "b.bin", "b.fields", "download")
+    file = each("a.fields", "b.bin", "b.fields", "b.history", "download")
     host("laptop").write_file("flash/{file}", "stale")
     host("laptop").run_function(() => file_details.chmod("flash/{file}", 0o400))
     result = update()
@@ -646,5 +648,173 @@ test "a device whose disk goes on failing says if it can't tell which slot it wi
     expect result.exit_code == 1 and result.stdout == ""
     expect result.stderr.contains("either slot may be active") == (syncs == 4)
     if syncs < 4 { expect running() == second }
+  })
+}
+
+fn lost(name: Str) -> CommandResult {
+  refused("slot {name} no longer has the image that ran before")
+}
+
+test "a device doesn't go back to an image that's damaged, gone or can't be read" {
+  with_programs(() => {
+    (first, second) = updated_twice()
+    laptop = host("laptop")
+    if each(true, false) {
+      laptop.write_file("flash/b.bin", each(first[1..], first[..0], second[..]))
+      expect go_back() == lost("b")
+    } else {
+      if each(true, false) {
+        obstruct("b.bin", each(Obstacle.all))
+      } else {
+        laptop.run_function(() => io.remove("flash/b.bin"))
+      }
+
+      result = go_back()
+      expect result.exit_code == 1 and result.stdout == "" and names(result, "b.bin")
+    }
+
+    expect running() == second
+  })
+}
+
+test "a device can leave an image that was damaged while it ran, and doesn't return to it" {
+  with_programs(() => {
+    (first, second) = updated_twice()
+    host("laptop").write_file("flash/a.bin", second[1..])
+    if each(true, false) { expect go_back() == switched("b", first) } else { _ = downloads() }
+    expect go_back() == lost("a")
+  })
+}
+
+test "a device goes back to an image that it couldn't read when it left it" {
+  with_programs(() => {
+    (_, second) = updated_twice()
+    _ = release(3, function_count: 8)
+    expect kinds_downloaded(update_with_failing_read(2)) == ["image"]
+    expect go_back() == switched("a", second)
+  })
+}
+
+test "a device goes back to a published image that was put in its active slot by hand" {
+  with_programs(() => {
+    (first, _) = updated_twice()
+    host("laptop").write_file("flash/a.bin", first)
+    expect downloads() == ["fields", "patch"]
+    expect go_back() == switched("a", first)
+  })
+}
+
+test "a device without its history, as an older program leaves it, goes back only after an update" {
+  with_programs(() => {
+    (_, second) = updated_twice()
+    if each(true, false) {
+      host("laptop").write_file("flash/a.history", "damaged")
+    } else {
+      for name in ["a", "b"] {
+        host("laptop").run_function(() => io.remove("flash/{name}.history"))
+      }
+    }
+
+    expect go_back() == refused(no_record) and running() == second
+    third = release(3, function_count: 8)
+    expect downloads() == ["patch"] and running() == third
+    expect go_back() == switched("a", second)
+  })
+}
+
+test "wherever an update stops, going back gives the image that ran before it or is refused" {
+  set_time_limit(120s)
+  with_programs(() => {
+    (first, second) = updated_twice()
+    third = release(3, function_count: 8)
+    _ = simulate(() => update())
+    host("laptop").power_loss()
+    host("laptop").start()
+
+    expected = if running() == third {
+      switched("a", second)
+    } else if slot("b") == first {
+      switched("b", first)
+    } else {
+      lost("b")
+    }
+
+    expect go_back() == expected
+    expect update().exit_code == 0 and running() == third
+  })
+}
+
+test "going back keeps the blocks of an unfinished download" {
+  with_programs(() => {
+    (first, second) = updated_twice()
+    a = firmware.a()
+    release_sample(a)
+
+    // Another device makes the server save what it needs, so the writes after it are the laptop's.
+    host("another").write_file("flash/a.bin", second)
+    expect downloads("another") == ["image"]
+    _ = simulate(replay: "error(Disk.write_at, 4, failed(other))", () => update())
+    expect go_back() == switched("b", first)
+    expect update().stdout.contains("of which 49152 were kept from an earlier try")
+    expect running() == a.image
+  })
+}
+
+test "going back waits for an update, and then undoes it" {
+  with_programs(() => {
+    (_, second) = updated_twice()
+    third = release(3, function_count: 8)
+    host("laptop").set_disk_fault(:slow(1s))
+    (updated, result) = tasks.all(
+      () => update(),
+      () => {
+        _ = tasks.sleep(5s)  // The update has its lock by now, and many syncs to go.
+        expect running() == second
+        go_back()
+      },
+    )
+
+    expect updated.stdout.ends_with(switched("b", third).stdout)
+    expect result == switched("a", second) and running() == second
+  })
+}
+
+test "two runs that go back at once take turns" {
+  with_programs(() => {
+    (first, second) = updated_twice()
+    results = simulate(only: [], () => tasks.map_index(2, _ => go_back()))
+    expect results.has(switched("b", first)) and results.has(switched("a", second))
+    expect running() == second
+  })
+}
+
+type Step = publish_first | publish_second | publish_third | update | back
+type Steps = List<Step> where it.size <= 16
+
+test "a device that's updated and goes back agrees with a list of the images that it ran" (
+  steps: Steps,
+) {
+  with_programs(() => {
+    var latest = release(1, function_count: 8), ran = List<List<u8>>()
+    host("laptop").run_function(() => io.make_folders("flash"))
+    for step in steps {
+      match step {
+        :publish_first => latest = release(1, function_count: 8)
+        :publish_second => latest = release(2, function_count: 8)
+        :publish_third => latest = release(3, function_count: 8)
+        :update => {
+          _ = downloads()
+          if ran.last() != latest { ran.push(latest) }
+        }
+        :back if ran.size < 2 => expect go_back() == refused(no_record)
+        :back => {
+          before = ran[ran.size - 2]
+          ran.push(before)
+          expect go_back() == switched(if ran.size % 2 == 0 { "a" } else { "b" }, before)
+        }
+      }
+
+      expect running() == ran.last()
+    }
   })
 }

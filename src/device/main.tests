@@ -193,6 +193,18 @@ test "the device doesn't switch to an image that isn't the one it was promised" 
   })
 }
 
+test "the device doesn't go back to an image that an update wrote and rejected" {
+  with_device(() => {
+    _ = update_from(() => {
+      _ = reply("DOWNLOAD image {sum("other")} 5 {sum("promised")}\n")
+      _ = reply(block("other", 0))
+    })
+
+    expect read_file("flash/b.bin") == "other"
+    expect run_command("flash --back").exit_code == 1 and is_unchanged()
+  })
+}
+
 test "after a field table, the device fetches nothing but a patch" {
   with_device(() => {
     table_offer = "DOWNLOAD fields {sum("table")} 5 {sum("new")}\n"
