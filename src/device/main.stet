@@ -107,6 +107,15 @@ fn update(flash: Flash, edit server: Client) {
 }
 
 fn go_back(path: Path) {
+  // **Going back loses nothing,** since it writes no image, no field table and no journal.
+  claim never uses files except [
+    files.read,
+    slots.open,
+    slots.Flash.save_history,
+    slots.Flash.activate,
+  ]
+  claim never uses network
+
   flash = slots.open(path, create: false)
   report_switch(flash, flash.go_back())
 }

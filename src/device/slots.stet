@@ -118,6 +118,13 @@ pub fn Flash.install(self, image: [u8], table: [u8]?, expected: Checksum, leavin
     }
   }
 
+  // So is its history, which names the image that was checked.
+  claim before Flash.activate(_, chosen) {
+    any Flash.save_history(_, slot, saved) returned _ {
+      slot == chosen and saved.current == expected
+    }
+  }
+
   spare = @active.other()
   @write_image(spare, image)
   if not @holds(spare, expected) { fail error.other("the new image has the wrong checksum") }
@@ -129,6 +136,27 @@ pub fn Flash.install(self, image: [u8], table: [u8]?, expected: Checksum, leavin
 // Switches to the spare slot if it still has the image that the device ran before, and returns
 // that image's checksum.
 pub fn Flash.go_back(self) -> Checksum {
+  // **A good image to start from.** The spare slot only takes over once it has been found to hold
+  // the image that the history says was left, and its own history leads back again.
+  claim before Flash.activate(_, chosen) {
+    if chosen != @active {
+      last Flash.history returned some(found)
+        and found.previous is some(left)
+        and Flash.holds(slot: chosen, checksum: left) returned true
+        and Flash.save_history(slot: chosen, saved: History {
+          current: left,
+          previous: found.current,
+        }) returned _
+    }
+  }
+
+  // It only succeeds if it has switched, and to the image whose checksum it returns.
+  claim if succeeds {
+    last Flash.activate(_, chosen) returned _
+      and chosen != @active
+      and Flash.holds(slot: chosen, checksum: result) returned true
+  }
+
   spare = @active.other()
   History { current, previous: some(previous) } = @history()
     else fail error.other("can't go back, since the device has no record of an earlier image")
