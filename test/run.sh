@@ -56,6 +56,18 @@ fetch() {
 
 sum() { sha256sum "$1" | cut -d ' ' -f 1; }
 
+# Takes the device $1 back, which has to leave it with $3.bin in slot $2.
+go_back() {
+  said=$("$BIN/device" "$1" --back)
+  [ "$said" = "slot $2 is now active, with $(sum "$3.bin")" ] || fail "$1 went back with '$said'"
+  cmp "$1/$(cat "$1/active").bin" "$3.bin"
+}
+
+# Fails unless the last patch for the device $1 had exactly $2 bytes.
+expect_patch() {
+  grep -qx "downloaded patch: $2 bytes" "$1.log" || fail "$1 didn't get a patch of $2 bytes"
+}
+
 for n in 1 2 3; do "$BIN/team" sample "v$n.bin" "v$n.map" --release "$n"; done
 
 start_server
@@ -81,8 +93,19 @@ start_server
 update laptop "fields patch" v2
 expect_patch_under laptop 1000
 
-echo "Fifty devices update at once."
+echo "A device goes back, and is then patched from the image that it went back to."
+cp -r laptop regretful
+go_back regretful b v1
+update regretful patch v2
+expect_patch regretful 182
+go_back regretful b v1
 publish v3
+update regretful patch v3
+expect_patch regretful 613
+go_back regretful b v1
+"$BIN/device" --help | grep -e --back > /dev/null || fail "the help doesn't mention --back"
+
+echo "Fifty devices update at once."
 updates=()
 for n in $(seq 50); do
   cp -r laptop "fleet$n"
@@ -115,6 +138,8 @@ cp -r workstation no_image
 cp -r workstation no_table
 update workstation "fields patch" large2
 expect_patch_under workstation 1000
+go_back workstation b large1
+go_back workstation a large2
 
 echo "A device updates though a folder is in the place of its image, or of its field table."
 rm no_image/b.bin
