@@ -2,6 +2,7 @@
 import file_details
 import gzip
 import io
+import random
 import tasks
 import server/scenarios { CommandResult, host, kill, set_disk_fault, start }
 import /share/checksums
@@ -719,6 +720,95 @@ test "a device without its history, as an older program leaves it, goes back onl
     third = release(3, function_count: 8)
     expect downloads() == ["patch"] and running() == third
     expect go_back() == switched("a", second)
+  })
+}
+
+const no_checked_image = "the device has no checked image to go back to"
+
+fn flip_bit(file: Str, at: Size) {
+  var contents = host("laptop").read_file_bytes("flash/{file}") else panic("no {file}")
+  contents[at] ^= 1
+  host("laptop").write_file("flash/{file}", contents)
+}
+
+fn remove(file: Str) { host("laptop").run_function(() => io.remove("flash/{file}")) }
+
+// Publishes an image that no other can be patched to.
+fn release_noise() -> List<u8> {
+  var rng = random.new(1)
+  image = rng.bytes(5_000)
+  release_sample(Sample { image, map: "base 0" })
+  image
+}
+
+test "a device that has lost its history goes back only to an image that it patched" {
+  with_programs(() => {
+    (_, second) = updated_twice()
+    match each("removed", "cut short", "never kept") {
+      "removed" => remove("a.history")
+      "cut short" => host("laptop").write_file("flash/a.history", sum(second)[..30])
+      else => for file in ["a.history", "b.history"] { remove(file) }
+    }
+
+    third = release(3, function_count: 8)
+    if each(true, false) {
+      flip_bit("a.bin", 100)
+      expect downloads() == ["image"]
+      expect go_back() == refused(no_checked_image) and running() == third
+    } else {
+      expect downloads() == ["patch"] and go_back() == switched("a", second)
+    }
+  })
+}
+
+test "a device doesn't go back to a factory image that was erased or cut short" {
+  with_programs(() => {
+    (first, third) = (release(1), release(3))
+    host("laptop")
+      .write_file("flash/a.bin", each(List.filled(4_096, u8(0xff)), copy first[..1_000]))
+    expect downloads() == ["image"]
+    expect go_back() == refused(no_checked_image) and running() == third
+  })
+}
+
+test "after a whole image, a device goes back only to a sound image that it had switched to" {
+  with_programs(() => {
+    (first, second) = updated_twice()
+    third = release(3, function_count: 8)
+    origin = each("update", "factory", "hand")
+    if origin == "factory" {
+      for file in flash_files { remove(file) }
+    }
+
+    if origin != "update" {
+      host("laptop").write_file("flash/a.bin", if origin == "hand" { third } else { first })
+    }
+
+    latest = release_noise()
+    expect downloads() == ["image"]
+    if origin == "update" {
+      expect go_back() == switched("a", second)
+    } else {
+      expect go_back() == refused(no_checked_image) and running() == latest
+    }
+  })
+}
+
+// The first program with --back recorded whatever it left, in a history of just two checksums.
+test "a history that an older program saved leads back only to an image that was switched to" {
+  with_programs(() => {
+    (_, second) = updated_twice()
+    is_damaged = each(true, false)
+    if is_damaged { flip_bit("a.bin", 100) }
+    third = release(3, function_count: 8)
+    _ = downloads()
+    host("laptop").write_file("flash/b.history", "{sum(third)} {sum(slot("a") else [])}\n")
+    if is_damaged {
+      if each(true, false) { remove("a.history") }
+      expect go_back() == refused(no_checked_image) and running() == third
+    } else {
+      expect go_back() == switched("a", second) and go_back() == switched("b", third)
+    }
   })
 }
 
