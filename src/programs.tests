@@ -734,8 +734,8 @@ fn flip_bit(file: Str, at: Size) {
 fn remove(file: Str) { host("laptop").run_function(() => io.remove("flash/{file}")) }
 
 // Publishes an image that no other can be patched to.
-fn release_noise() -> List<u8> {
-  var rng = random.new(1)
+fn release_noise(seed: Int = 1) -> List<u8> {
+  var rng = random.new(seed)
   image = rng.bytes(5_000)
   release_sample(Sample { image, map: "base 0" })
   image
@@ -905,6 +905,62 @@ test "a device that's updated and goes back agrees with a list of the images tha
       }
 
       expect running() == ran.last()
+    }
+  })
+}
+
+// What can happen to the active slot between two runs.
+type Mishap = flipped_bit | erased | replaced_by_hand | lost_history
+
+// A round is some mishaps, and then an update to a new release, or going back.
+type Run = update_to_sample | update_to_noise | back
+type Mishaps = List<Mishap> where it.size <= 3
+type Rounds = List<(Mishaps, Run)> where it.size <= 6
+
+test "whatever happens to a device, it goes back exactly if the bytes there were checked" (
+  rounds: Rounds,
+) {
+  with_programs(() => {
+    first = release(1, function_count: 8)
+    host("laptop").write_file("flash/a.bin", first)
+
+    // These are the bytes that were checked for each slot, as far as the device can still know.
+    var active = "a", spare = "b", here: List<u8>? = none, there: List<u8>? = none
+    for number, (mishaps, run) in rounds + [([], :back)] {
+      for mishap in mishaps {
+        match mishap {
+          :flipped_bit => flip_bit("{active}.bin", 100)
+          :erased => host("laptop").write_file("flash/{active}.bin", List.filled(4_096, u8(0xff)))
+          :replaced_by_hand => host("laptop").write_file("flash/{active}.bin", first)
+          :lost_history => {
+            remove("{active}.history")
+            (here, there) = (none, none)
+          }
+        }
+      }
+
+      before = running()
+      if run is :back {
+        if there is none or there != slot(spare) {
+          expect go_back().exit_code == 1 and running() == before
+          continue
+        }
+
+        expect go_back() == switched(spare, there else [])
+        swap(edit here, edit there)
+      } else {
+        latest = if run is :update_to_noise {
+          release_noise(seed: number)
+        } else {
+          release(number + 2, function_count: 8)
+        }
+
+        there = if downloads().has("patch") { before } else { here }
+        here = latest
+      }
+
+      swap(edit active, edit spare)
+      expect running() == here
     }
   })
 }

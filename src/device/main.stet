@@ -65,6 +65,16 @@ fn update(flash: Flash, edit server: Client) {
     }
   }
 
+  // **Only checked bytes lead back.** The image that's left is only recorded by the checksum that
+  // the device had switched to, or by that of the bytes which this update has patched.
+  claim before slots.Flash.save_history(_, _, saved) {
+    if saved.previous is some(left) {
+      (last slots.Flash.history returned some(found) and found.current == left)
+        or (last patches.apply_on_device(old_image, _, _) returned some(_)
+          and checksums.of(old_image) == left)
+    }
+  }
+
   image = flash.active_image()
   checksum = checksums.of(image)
   stored = flash.field_table()
