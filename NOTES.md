@@ -1,7 +1,7 @@
 # Notes
 
 ## Open questions
-- **Should a device that was last updated by an older `device` go back unchecked?** That program kept no checksum of the image that it left, and its spare slot may hold one that's damaged, or that a failed update wrote. Rule 4 outranks going back, so such a device refuses until an update has switched its slots again.
+None.
 
 ## Rules that must always hold
 1. A patch gives me exactly the new image, even where every prediction is wrong.
@@ -16,6 +16,7 @@
 10. A device that doesn't say `gzip` is never offered a packed file, whatever other devices have asked for.
 11. Going back changes neither image, and costs me no field table and no block that I've already downloaded.
 12. After going back, an update still gives me exactly the latest image.
+13. Going back never starts me from an image that nothing has checked.
 
 ## Other rules
 - Publishing an older image again rolls every device back to it, since a repeated release and a rollback are the same request. Publishing an image with another map replaces its map.
@@ -47,8 +48,8 @@
 - An update stops at a file that it can't write, and at a spare slot that it can't read back.
 - A device's folder may be reached through a symbolic link, but an update stops if a file that it needs there is one.
 - An update or `--back` waits up to a minute for another of either on the same device.
-- Each switch of slots first saves the checksums of the image that it goes to and the one that it leaves. If they're missing, damaged or can't be read, `--back` refuses, and an update goes on without them.
-- An image that the device left counts by the checksum that it had when the device switched to it, so one that was damaged while it ran isn't gone back to. One that the device never switched to, as from the factory, or that the server had a patch for, counts as the update found it.
+- Each switch of slots first saves the checksums of the image that it goes to, and of the one that it leaves if that was checked. If they're missing, damaged or can't be read, `--back` refuses, and an update goes on without them.
+- An image that the device left counts by the checksum that it had when the device switched to it, so one that was damaged while it ran isn't gone back to. One that the update patched counts as the update found it. `--back` says that it has no checked image whether the slot never held one or has changed since, as it can't always tell which.
 - `--back` doesn't read the active image, so it works though that's damaged or can't be read.
 - `--back` doesn't create a folder that isn't there.
 - If the disk fails as `--back` switches, the device puts `active` back. If that fails too, it exits with 1 and says that either slot may be active.

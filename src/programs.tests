@@ -479,11 +479,11 @@ test "an update saves the checksums of the image that it installs and of any tha
   with_programs(() => {
     first = release(1)
     _ = downloads()
-    expect host("laptop").read_file("flash/b.history") == "{sum(first)}\n"
+    expect host("laptop").read_file("flash/b.history") == "{sum(first)} checked\n"
 
     second = release(2)
     _ = downloads()
-    expect host("laptop").read_file("flash/a.history") == "{sum(second)} {sum(first)}\n"
+    expect host("laptop").read_file("flash/a.history") == "{sum(second)} {sum(first)} checked\n"
   })
 }
 
@@ -495,11 +495,10 @@ fn switched(name: Str, image: [u8]) -> CommandResult {
   CommandResult { exit_code: 0, stdout: "slot {name} is now active, with {sum(image)}\n" }
 }
 
-fn refused(reason: Str) -> CommandResult {
-  CommandResult { exit_code: 1, stderr: "error: can't go back, since {reason}\n" }
+fn refused() -> CommandResult {
+  stderr = "error: can't go back, since the device has no checked image to go back to\n"
+  CommandResult { exit_code: 1, stderr }
 }
-
-const no_record = "the device has no record of an earlier image"
 
 // Takes the blank laptop through two releases. It then runs the second from slot a.
 fn updated_twice() -> (List<u8>, List<u8>) {
@@ -553,16 +552,16 @@ test "a device that was found to be up to date can still go back" {
   })
 }
 
-test "a device from the factory can go back once it has been updated, by a patch or a whole image" {
+test "a device from the factory can go back once it has been patched, but not after a whole image" {
   with_programs(() => {
     published = release(1)
     first = each(published, copy "never published".bytes)
     host("laptop").write_file("flash/a.bin", first)
-    expect go_back() == refused(no_record) and running() == first
+    expect go_back() == refused() and running() == first
 
     second = release(2)
     expect update().exit_code == 0 and slot("b") == second
-    expect go_back() == switched("a", first)
+    expect go_back() == if first == published { switched("a", first) } else { refused() }
   })
 }
 
@@ -573,12 +572,12 @@ test "a blank device can't go back, even after its first update" {
     expect host("laptop").run_function(() => io.stat("flash")) is none
 
     host("laptop").run_function(() => io.make_folders("flash"))
-    expect go_back() == refused(no_record)
+    expect go_back() == refused()
 
     if each(true, false) { host("laptop").write_file("flash/a.bin", "") }
     first = release(1)
     _ = downloads()
-    expect go_back() == refused(no_record) and running() == first
+    expect go_back() == refused() and running() == first
   })
 }
 
@@ -652,17 +651,13 @@ test "a device whose disk goes on failing says if it can't tell which slot it wi
   })
 }
 
-fn lost(name: Str) -> CommandResult {
-  refused("slot {name} no longer has the image that ran before")
-}
-
 test "a device doesn't go back to an image that's damaged, gone or can't be read" {
   with_programs(() => {
     (first, second) = updated_twice()
     laptop = host("laptop")
     if each(true, false) {
       laptop.write_file("flash/b.bin", each(first[1..], first[..0], second[..]))
-      expect go_back() == lost("b")
+      expect go_back() == refused()
     } else {
       if each(true, false) {
         obstruct("b.bin", each(Obstacle.all))
@@ -683,7 +678,17 @@ test "a device can leave an image that was damaged while it ran, and doesn't ret
     (first, second) = updated_twice()
     host("laptop").write_file("flash/a.bin", second[1..])
     if each(true, false) { expect go_back() == switched("b", first) } else { _ = downloads() }
-    expect go_back() == lost("a")
+    expect go_back() == refused()
+  })
+}
+
+test "a device goes back to a damaged image once that has been put right" {
+  with_programs(() => {
+    (_, second) = updated_twice()
+    host("laptop").write_file("flash/a.bin", second[1..])
+    expect downloads() == ["image"] and go_back() == refused()
+    host("laptop").write_file("flash/a.bin", second)
+    expect go_back() == switched("a", second)
   })
 }
 
@@ -716,14 +721,12 @@ test "a device without its history, as an older program leaves it, goes back onl
       }
     }
 
-    expect go_back() == refused(no_record) and running() == second
+    expect go_back() == refused() and running() == second
     third = release(3, function_count: 8)
     expect downloads() == ["patch"] and running() == third
     expect go_back() == switched("a", second)
   })
 }
-
-const no_checked_image = "the device has no checked image to go back to"
 
 fn flip_bit(file: Str, at: Size) {
   var contents = host("laptop").read_file_bytes("flash/{file}") else panic("no {file}")
@@ -754,7 +757,7 @@ test "a device that has lost its history goes back only to an image that it patc
     if each(true, false) {
       flip_bit("a.bin", 100)
       expect downloads() == ["image"]
-      expect go_back() == refused(no_checked_image) and running() == third
+      expect go_back() == refused() and running() == third
     } else {
       expect downloads() == ["patch"] and go_back() == switched("a", second)
     }
@@ -767,7 +770,7 @@ test "a device doesn't go back to a factory image that was erased or cut short" 
     host("laptop")
       .write_file("flash/a.bin", each(List.filled(4_096, u8(0xff)), copy first[..1_000]))
     expect downloads() == ["image"]
-    expect go_back() == refused(no_checked_image) and running() == third
+    expect go_back() == refused() and running() == third
   })
 }
 
@@ -789,7 +792,7 @@ test "after a whole image, a device goes back only to a sound image that it had 
     if origin == "update" {
       expect go_back() == switched("a", second)
     } else {
-      expect go_back() == refused(no_checked_image) and running() == latest
+      expect go_back() == refused() and running() == latest
     }
   })
 }
@@ -805,7 +808,7 @@ test "a history that an older program saved leads back only to an image that was
     host("laptop").write_file("flash/b.history", "{sum(third)} {sum(slot("a") else [])}\n")
     if is_damaged {
       if each(true, false) { remove("a.history") }
-      expect go_back() == refused(no_checked_image) and running() == third
+      expect go_back() == refused() and running() == third
     } else {
       expect go_back() == switched("a", second) and go_back() == switched("b", third)
     }
@@ -826,7 +829,7 @@ test "wherever an update stops, going back gives the image that ran before it or
     } else if slot("b") == first {
       switched("b", first)
     } else {
-      lost("b")
+      refused()
     }
 
     expect go_back() == expected
@@ -896,7 +899,7 @@ test "a device that's updated and goes back agrees with a list of the images tha
           _ = downloads()
           if ran.last() != latest { ran.push(latest) }
         }
-        :back if ran.size < 2 => expect go_back() == refused(no_record)
+        :back if ran.size < 2 => expect go_back() == refused()
         :back => {
           before = ran[ran.size - 2]
           ran.push(before)
@@ -942,7 +945,7 @@ test "whatever happens to a device, it goes back exactly if the bytes there were
       before = running()
       if run is :back {
         if there is none or there != slot(spare) {
-          expect go_back().exit_code == 1 and running() == before
+          expect go_back() == refused() and running() == before
           continue
         }
 

@@ -2,19 +2,24 @@
 // doesn't show what the device ran before, since a failed update or the disk may have changed it.
 import /share/checksums { Checksum }
 
-// The checksums of the image that it switches to, and of the one that it leaves, if there is one.
-pub data History { current: Checksum, previous: Checksum? }
+// The checksums of the image that it switches to, and of the one that it leaves, if that was
+// checked. An older program recorded whatever it left, so its histories lack `is_checked`.
+pub data History { current: Checksum, previous: Checksum?, is_checked: Bool = true }
+
+const checked_mark = " checked"
 
 pub fn History.text(self) -> Text {
   previous = @previous.map(checksum => " {checksums.text(checksum)}") else ""
-  "{checksums.text(@current)}{previous}\n"
+  "{checksums.text(@current)}{previous}{if @is_checked { checked_mark } else { "" }}\n"
 }
 
 pub fn parse(contents: [u8]) -> History? {
-  (first, second) = (try contents.utf8()).trim().cut(' ')
+  line = (try contents.utf8()).trim()
+  is_checked = line.ends_with(checked_mark)
+  (first, second) = line.trim_suffix(checked_mark).cut(' ')
   current = try checksums.parse(first)
-  word = second else return History { current, previous: none }
-  History { current, previous: try checksums.parse(word) }
+  word = second else return History { current, previous: none, is_checked }
+  History { current, previous: try checksums.parse(word), is_checked }
 }
 
 test "a history reads back" (saved: History) { expect parse(saved.text()) == saved }

@@ -10,7 +10,7 @@ import /share/packing
 import /share/patches
 import /share/protocol { Offer }
 import ./download { Download }
-import ./slots { Flash, Journal, Leaving }
+import ./slots { Flash, Journal }
 
 // Nothing writes an image but Flash.install, or switches slots but that and Flash.go_back. Their
 // claims say when they may.
@@ -69,7 +69,9 @@ fn update(flash: Flash, edit server: Client) {
   // the device had switched to, or by that of the bytes which this update has patched.
   claim before slots.Flash.save_history(_, _, saved) {
     if saved.previous is some(left) {
-      (last slots.Flash.history returned some(found) and found.current == left)
+      (last slots.Flash.history(_, slot) returned some(found)
+          and slot == flash.active
+          and found.current == left)
         or (last patches.apply_on_device(old_image, _, _) returned some(_)
           and checksums.of(old_image) == left)
     }
@@ -100,14 +102,11 @@ fn update(flash: Flash, edit server: Client) {
 
   :download(file, latest) = offer else return Console.print("up to date")
   match file.kind {
-    :image => {
-      leaving: Leaving = if image.is_empty() { :nothing } else { :unknown(checksum) }
-      flash.install(fetch(flash, edit server, file), none, latest, leaving)
-    }
+    :image => flash.install(fetch(flash, edit server, file), none, latest, patched: none)
     :patch => {
       built = patches.apply_on_device(image, table else [], fetch(flash, edit server, file))
         else fail error.other("the patch doesn't apply")
-      flash.install(built.image, built.field_table, latest, :published(checksum))
+      flash.install(built.image, built.field_table, latest, patched: checksum)
     }
     :fields | :map => fail client.unexpected_reply()
   }

@@ -81,29 +81,19 @@ pub fn Flash.save_field_table(self, slot: Slot, table: [u8]) {
   @folder.save("{slot.name}.fields", table)
 }
 
-// Only the active slot's history counts. The other's may be for a switch that never happened.
-fn Flash.history(self) -> History? {
-  history.parse(try @look_for("{@active.name}.history").contents())
+// Only the active slot's history says where to go back to. The other's may be for a switch that
+// never happened.
+fn Flash.history(self, slot: Slot) -> History? {
+  history.parse(try @look_for("{slot.name}.history").contents())
 }
 
 fn Flash.save_history(self, slot: Slot, saved: History) {
   @folder.save("{slot.name}.history", saved.text())
 }
 
-// What an update knows of the active image. It's `published` if the server has a patch for it.
-pub type Leaving = nothing | unknown(Checksum) | published(Checksum)
-
-// An image that the server doesn't know may have been damaged since the device switched to it.
-fn Flash.sound_checksum(self, leaving: Leaving) -> Checksum? {
-  match leaving {
-    :published(checksum) => checksum
-    :unknown(checksum) => @history()?.current else checksum
-    :nothing => @history()?.current
-  }
-}
-
 // Builds the image in the spare slot, and switches to that slot if it reads back as `expected`.
-pub fn Flash.install(self, image: [u8], table: [u8]?, expected: Checksum, leaving: Leaving) {
+// `patched` is the checksum of the active image, if the new one was patched from it.
+pub fn Flash.install(self, image: [u8], table: [u8]?, expected: Checksum, patched: Checksum?) {
   // **A good image to start from.** The active slot isn't written, and the spare one only takes
   // over once it has been found to hold the expected image.
   claim before Flash.write_image(_, slot, _) { slot != @active and not Flash.holds called }
@@ -129,7 +119,10 @@ pub fn Flash.install(self, image: [u8], table: [u8]?, expected: Checksum, leavin
   @write_image(spare, image)
   if not @holds(spare, expected) { fail error.other("the new image has the wrong checksum") }
   if table is some(fields) { @save_field_table(spare, fields) }
-  @save_history(spare, History { current: expected, previous: @sound_checksum(leaving) })
+
+  // Without a patch, nothing shows that what's now in the active slot is sound.
+  previous = patched else @history(@active)?.current
+  @save_history(spare, History { current: expected, previous })
   @activate(spare)
 }
 
@@ -137,16 +130,23 @@ pub fn Flash.install(self, image: [u8], table: [u8]?, expected: Checksum, leavin
 // that image's checksum.
 pub fn Flash.go_back(self) -> Checksum {
   // **A good image to start from.** The spare slot only takes over once it has been found to hold
-  // the image that the history says was left, and its own history leads back again.
+  // the image that the history says was left, and its own history leads back again. If that image
+  // isn't marked as checked, the spare slot's history has to show that it was switched to.
   claim before Flash.activate(_, chosen) {
     if chosen != @active {
-      last Flash.history returned some(found)
-        and found.previous is some(left)
-        and Flash.holds(slot: chosen, checksum: left) returned true
-        and Flash.save_history(slot: chosen, saved: History {
-          current: left,
-          previous: found.current,
-        }) returned _
+      any Flash.history(_, running) returned some(found) {
+        running == @active
+          and found.previous is some(left)
+          and (found.is_checked
+            or any Flash.history(_, slot) returned some(own) {
+              slot == chosen and own.current == left
+            })
+          and Flash.holds(slot: chosen, checksum: left) returned true
+          and Flash.save_history(slot: chosen, saved: History {
+            current: left,
+            previous: found.current,
+          }) returned _
+      }
     }
   }
 
@@ -158,11 +158,10 @@ pub fn Flash.go_back(self) -> Checksum {
   }
 
   spare = @active.other()
-  History { current, previous: some(previous) } = @history()
-    else fail error.other("can't go back, since the device has no record of an earlier image")
-  if not @holds(spare, previous) {
-    fail error.other("can't go back, since slot {spare} no longer has the image that ran before")
-  }
+  History { current, previous: some(previous), is_checked } =
+    @history(@active) else fail no_checked_image()
+  if not is_checked and @history(spare)?.current != previous { fail no_checked_image() }
+  if not @holds(spare, previous) { fail no_checked_image() }
 
   @save_history(spare, History { current: previous, previous: current })
   @activate(spare) catch e {
@@ -172,6 +171,11 @@ pub fn Flash.go_back(self) -> Checksum {
   }
 
   previous
+}
+
+// The device can't tell a slot that has changed from one that never held a checked image.
+fn no_checked_image() -> error.Error {
+  error.other("can't go back, since the device has no checked image to go back to")
 }
 
 fn Flash.undo_switch(self) {
