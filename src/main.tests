@@ -769,6 +769,103 @@ test "whatever the disk has damaged, a release is confirmed exactly if all of it
   })
 }
 
+// Two releases whose image, table and patch all shrink under gzip, but not under the store's own
+// compression, so that each file can be found on the disk.
+fn close_releases() -> (Sample, Sample) {
+  (bytes, map, _) = scattered_release(1)
+  older = bytes.map(byte => byte % 64)
+  var rng = random.new(2), newer = copy older, at = 0
+  while at < newer.size {
+    newer[at] ^= 1
+    at += 1 + rng.below(60)
+  }
+
+  (Sample { image: older, map }, Sample { image: newer, map })
+}
+
+type Holding = nothing | image | image_and_table
+
+data Caller { has: Holding, says_gzip: Bool }
+
+// Takes the offer for these words, and returns its kind and its plain bytes, or none if refused.
+fn try_download(words: Str) -> (Text, List<u8>)? {
+  offer = send("caller", "OFFER {words}\n")
+  ["DOWNLOAD", kind, file, digits, _, ..] = offer.words().list() else return none
+  var contents = List<u8>()
+  for index in 0..(digits.to_int() else panic("no size")).ceil_div(16_384) {
+    reply = write_bytes("caller", "BLOCK {kind} {file} {index}\n", 10s).bytes()
+    if not reply.starts_with("BLOCK ") { return none }
+    contents.extend(try reply.cut('\n').1)
+  }
+
+  (Text(kind), if is_plain(offer, kind) { contents } else { gzip.decompress(contents, 1 << 20) })
+}
+
+// Runs one update, and returns the kinds of file that it took, or none if it was refused. It has to
+// end with exactly the `latest` image.
+fn Caller.update(self, older: Sample, latest: Sample) -> Text? {
+  _ = send("caller", "")  // This opens the connection, if it's the first update.
+  close("caller")
+  (table, word) = (firmware.table_of(older), if @says_gzip { " gzip" } else { "" })
+  with_table = "{sum(older.image)} {sum(table)}{word}"
+  var (kinds, file) = try try_download(match @has {
+    :nothing => "{unknown}{word}"
+    :image => "{sum(older.image)}{word}"
+    :image_and_table => with_table
+  })
+
+  if kinds == "fields" {
+    expect file == table
+    (next, contents) = try try_download(with_table)
+    (kinds, file) = ("fields {next}", contents)
+  }
+
+  if kinds != "image" {
+    file = patches.apply_on_device(older.image, table, file)?.image else []
+  }
+
+  expect file == latest.image
+  kinds
+}
+
+test "a device that lacks a damaged field table gets the whole image, and one that has it a patch" {
+  with_server(() => {
+    (older, latest) = close_releases()
+    publish_samples([older, latest])
+    damage_saved(firmware.table_of(older))
+    sim.allow_panics(10)
+
+    says_gzip = each(true, false)
+    expect Caller { has: :image, says_gzip }.update(older, latest) == "image"
+    expect Caller { has: :image_and_table, says_gzip }.update(older, latest) == "patch"
+  })
+}
+
+test "a damaged patch or packed copy is logged, and the update does without it" {
+  with_server(() => {
+    (older, latest) = close_releases()
+    publish_samples([older, latest])
+    with_table = "{sum(older.image)} {sum(firmware.table_of(older))}"
+    (words, caller, kinds) = each(
+      ("{unknown} gzip", Caller { has: :nothing, says_gzip: true }, "image"),
+      ("{sum(older.image)} gzip", Caller { has: :image, says_gzip: true }, "fields patch"),
+      ("{with_table} gzip", Caller { has: :image_and_table, says_gzip: true }, "patch"),
+      ("{with_table} gzip", Caller { has: :image, says_gzip: true }, "fields patch"),
+      (with_table, Caller { has: :image_and_table, says_gzip: false }, "image"),
+      (with_table, Caller { has: :image, says_gzip: false }, "image"),
+    )
+    offer = send("before", "OFFER {words}\n")
+    expect offer.contains(" gzip ") == caller.says_gzip
+    damaged = fetch("before", offer)
+    damage_saved(damaged)
+    sim.allow_panics(10)
+
+    since = checkpoint()
+    for _ in 0..2 { expect caller.update(older, latest) == kinds }
+    expect since.was_logged(sum(damaged))
+  })
+}
+
 // ## Privacy
 
 // Gives each function another name. Names that were the same still are, and no others.
