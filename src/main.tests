@@ -703,11 +703,11 @@ test "whatever fails while a file is packed, no offer is refused and the copy is
 
 // ## A damaged store
 
-// Changes one byte of the store's copy of a file, while the server is off.
-fn damage_saved(file: [u8]) {
-  sim.allow_panics(1)   // The store ends a damaged read with one, and turns that into a failure.
-  wait(10h, jumps: 10)  // By then, the store has moved it from the log to a table's file.
-  power_loss()
+// Waits until the store has moved what it has saved from its log to a table's file.
+fn settle() { wait(10h, jumps: 10) }
+
+// Changes one byte of the store's copy of a file.
+fn flip_bit_in(file: [u8]) {
   middle = file[file.size / 2..][..16]
   damaged = main_host().edit_disk(disk => {
     for _, edit contents in disk.files {
@@ -720,6 +720,14 @@ fn damage_saved(file: [u8]) {
   })
 
   expect damaged
+}
+
+// Damages a file while the server is off.
+fn damage_saved(file: [u8]) {
+  sim.allow_panics(1)  // The store ends a damaged read with one, and turns that into a failure.
+  settle()
+  power_loss()
+  flip_bit_in(file)
   start([])
 }
 
@@ -863,6 +871,44 @@ test "a damaged patch or packed copy is logged, and the update does without it" 
     since = checkpoint()
     for _ in 0..2 { expect caller.update(older, latest) == kinds }
     expect since.was_logged(sum(damaged))
+  })
+}
+
+fn all_callers() -> List<Caller> {
+  Holding.all.flat_map(has => [true, false].map(says_gzip => Caller { has, says_gzip }))
+}
+
+// When the damage comes. Before the first offers there's no patch and no packed copy.
+type Timing = before_offers | while_off | while_running
+
+// The store keeps small files together, so one bit may damage several.
+test "wherever the disk flips a bit, devices get the latest image if that's sound" {
+  set_time_limit(120s)
+  with_server(() => {
+    (older, latest) = (samples.make(60, 1), samples.make(60, 19))
+    publish_samples([older, latest])
+    (timing, place) = (each(Timing.all), each(0..24))
+    var rng = random.new(place), callers = all_callers()
+    rng.shuffle(edit callers)
+    if timing is not :before_offers {
+      for caller in callers { expect caller.update(older, latest) is not none }
+    }
+
+    settle()
+    if timing is not :while_running { power_loss() }
+    main_host().edit_disk(disk => {
+      tables = disk.files.keys().filter(name => name.ends_with(".table"))
+      largest = tables.max_by(name => disk.files.get(name)?.size else 0) else panic("no table")
+      edit contents = disk.files.get(largest) else panic("it's listed")
+      contents[contents.size * (2 * place + 1) / 48] ^= 1
+    })
+
+    sim.allow_panics(100)
+    if timing is not :while_running { start([]) }
+
+    // Only the run that first meets the damage may fail.
+    failures = (callers + callers).count(caller => caller.update(older, latest) is none)
+    expect failures <= 1 or try_download(unknown) is none
   })
 }
 
