@@ -17,6 +17,7 @@ None.
 11. Going back changes neither image, and costs me no field table and no block that I've already downloaded.
 12. After going back, an update still gives me exactly the latest image.
 13. Going back never starts me from an image that nothing has checked.
+14. While the server's latest image is sound, no damaged field table, patch or packed copy keeps me from getting exactly that image.
 
 ## Other rules
 - Publishing an older image again rolls every device back to it, since a repeated release and a rollback are the same request. Publishing an image with another map replaces its map.
@@ -34,6 +35,8 @@ None.
 - A device exits with 1 if a packed file's plain size is 0 or over 32 MiB, or if it isn't valid gzip or unpacks to any other size. Its slots and tables are then as they were before that download.
 - A device that lacks its field table fetches all of it before a patch, even for a tiny change. One that has just been given a whole image lacks it.
 - If the server lacks the memory to make a patch, can't save it, or finds that an image or its fields no longer match their checksums, it logs that and offers the whole image.
+- Before the server offers a table, a patch or a packed copy, it reads that back, and for a table the patch too. It remembers a sound file until it restarts, a release is published or a request finds that the store has failed. So only damage that comes after that reading can fail a run.
+- If a file doesn't read back, the server logs that and does without it for that offer, and the next offer reads it again. A packed copy counts as plain, and a plain table or patch gives way to the whole image. A device that has its own table is still patched. Nothing is made again.
 - The server makes one patch at a time. Callers that are waiting for the same patch share one attempt at it, and if that fails, the next caller causes another. A caller that has waited 45 s for its patch is told `busy`.
 - Functions are matched by name, then by body, and what's left by searching for runs of the same bytes. Among functions that share a name, those with the same code, apart from what their address fields hold, are paired wherever they lie, and only the rest in order. The same code has the same kinds of field in the same places.
 - An address that points outside all the moved code and data is predicted to stay the same.

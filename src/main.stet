@@ -15,6 +15,7 @@ import server/work_queue
 import /share/files
 import ./offers
 import ./publishing
+import ./soundness
 import ./state { database }
 import ./talk
 
@@ -59,7 +60,9 @@ fn main() {
   tokens = config.tokens_from_env("TOKENS")
   with saved_state.Store = saved_state_disk.open(database, store_options),
       offers.Comparisons = work_queue.new(system.no_limit),
-      offers.Packings = work_queue.new(system.no_limit) {
+      offers.Packings = work_queue.new(system.no_limit),
+      soundness.Readings = work_queue.new(system.no_limit),
+      soundness.Sound = soundness.Record() {
     database.upkeep().run(() => run_listener(options.listen, tokens))
   }
 }

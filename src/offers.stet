@@ -11,8 +11,10 @@ import /share/files { File }
 import /share/patches
 import /share/protocol { Offer, Refusal }
 import ./matching
+import ./soundness
 import ./state {
-  database, Comparison, Finding, is_patch_between, Packing, Parcel, Release, State, Upload,
+  database, Comparison, Finding, is_patch_between, is_plain_image, Packing, Parcel, Release, State,
+  Upload,
 }
 
 const max_wait_for_patch = 45s
@@ -30,8 +32,8 @@ pub type Update { progress: Progress? = none }
 // `left_plain` is the latest image, if that counted as plain though the device can unpack.
 data Progress { image: Checksum, table: Checksum, total: Size, left_plain: File? }
 
-// A download, and the image that it leads to.
-data Step { file: Parcel, latest: Parcel }
+// A download, and the image that it leads to. `then` is the patch that follows a field table.
+data Step { file: Parcel, then: Parcel? = none, latest: Parcel }
 
 pub fn Update.new() -> Update {
   claim result.progress is none
@@ -83,7 +85,7 @@ fn Update.offer(edit self, device: Device, step: Step) -> Offer {
     image == step.latest.plain and not step.latest.sent.is_packed()
   }
 
-  Step { file, latest } = step
+  Step { file, latest, .. } = step
   fetched = @fetched(device)
   if fetched + file.sent.size > latest.sent.size { fail Refusal.missing }
   @progress = if file.plain.kind is :fields {
@@ -118,11 +120,19 @@ type Job = compare(source: Release, latest: Release) | pack(File)
 // Returns none if the device is up to date. If its table was offered against an image that was
 // `left_plain`, a packed copy that has been made since mustn't lower its limit and so stop it.
 fn next_step(device: Device, left_plain: File?) -> Step? {
-  // The answer is what was chosen for this device, which only does without what couldn't be made.
+  // The answer is what was chosen for this device, which only does without what couldn't be made or
+  // read back.
   claim before choose(_, for_device, failed) {
     for_device == device and every job in failed {
-      (job is :pack(file) and file == left_plain) or run_in_turn(job) returned false
+      (job is :pack(file) and file == left_plain)
+        or run_in_turn(job) returned false
+        or find_damage returned some(job)
     }
+  }
+
+  // **No damaged file.** All that the update takes has been read back, but for the plain image.
+  claim if succeeds and result is some(step) {
+    is_usable(step.file) and (if step.then is some(patch) { is_usable(patch) })
   }
 
   claim if succeeds {
@@ -136,15 +146,34 @@ fn next_step(device: Device, left_plain: File?) -> Step? {
   var failed = List<Job>()
   if left_plain is some(image) { failed.push(:pack(image)) }
   loop {
-    match choose(database.state(), device, failed) {
+    state = database.state()
+    match choose(state, device, failed) {
       :empty => fail Refusal.empty
       :current => return none
-      :download(step) => return step
+      :download(step) => failed.push(find_damage(state, device, step) else return step)
 
       // The team may publish during this wait, so look at the state again afterward.
       :needs(job) => if not run_in_turn(job) { failed.push(job) }
     }
   }
+}
+
+// If a file that the update would take is damaged, returns the job to count as failed so that it
+// does without. A table is no use without its patch, and nothing can stand in for the plain image.
+fn find_damage(state: State, device: Device, step: Step) -> Job? {
+  for parcel in [step.file, step.then else step.file] {
+    if is_plain_image(parcel.sent) or soundness.is_sound(parcel.sent) { continue }
+    if parcel.sent.is_packed() { return :pack(parcel.plain) }
+    (some(source), some(latest)) = (state.release(device.image), state.latest)
+      else panic("a table or a patch is for two releases")
+    return :compare(source, latest)
+  }
+
+  none
+}
+
+spec fn is_usable(parcel: Parcel) -> Bool {
+  is_plain_image(parcel.sent) or soundness.is_sound(parcel.sent) returned true
 }
 
 type Choice = empty | current | download(Step) | needs(Job)
@@ -199,7 +228,7 @@ fn choose(state: State, device: Device, failed: [Job]) -> Choice {
         }
         (some(_), none) => result == :needs(:pack(source.fields))
         (some(patch), some(table)) => if table.sent.size + patch.sent.size < image.sent.size {
-          result is :download(step) and step.file == table
+          result is :download(step) and step.file == table and step.then == patch
         } else {
           is_whole
         }
@@ -240,7 +269,8 @@ fn choose(state: State, device: Device, failed: [Job]) -> Choice {
     missing = as_sent(state, device, failed, source.fields) else return :needs(:pack(source.fields))
   }
 
-  :download(Step { file: next_download(image, patch, missing), latest: image })
+  file = next_download(image, patch, missing)
+  :download(Step { file, then: if file == missing { patch } else { none }, latest: image })
 }
 
 // Returns none if the file has to be packed first.
@@ -302,8 +332,10 @@ fn run_in_turn(job: Job) -> Bool {
   }
 }
 
-// Patches and packed copies are made side by side, so that neither holds up callers of the other.
-pub fn run_jobs() { _ = tasks.all(make_comparisons, make_packed_copies) }
+// These run side by side, so that none holds up callers of another.
+pub fn run_jobs() {
+  _ = tasks.all(make_comparisons, make_packed_copies, soundness.read_files)
+}
 
 // ## Patches
 

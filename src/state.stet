@@ -245,6 +245,16 @@ pub fn State.public_block(self, kind: Kind, file: Checksum, index: Int) -> List<
   @block((kind.name, file), index) else @block((kind.packed_name, file), index)
 }
 
+// Returns what a caller would get for all of a file's blocks, or none if it's no longer there.
+pub fn State.as_served(self, file: File) -> List<u8>? {
+  var contents = List<u8>()
+  for index in 0..file.block_count() {
+    contents.append(try @public_block(file.kind, file.checksum, index))
+  }
+
+  contents
+}
+
 fn State.block(self, name: FileName, index: Int) -> List<u8>? {
   @blocks.get((name.0, name.1, index))?.contents
 }
@@ -314,7 +324,7 @@ fn name_of(file: File) -> FileName {
   (if file.is_packed() { file.kind.packed_name } else { file.kind.name }, file.checksum)
 }
 
-fn is_plain_image(file: File) -> Bool { file.kind is :image and not file.is_packed() }
+pub fn is_plain_image(file: File) -> Bool { file.kind is :image and not file.is_packed() }
 
 fn State.remove_file(edit self, file: File) {
   claim @files.differs_only_at(old @files, name_of(file)) and @files.row(name_of(file)) is none

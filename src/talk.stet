@@ -11,6 +11,7 @@ import /share/maps { MapError }
 import /share/protocol { Refusal, Reply, Request }
 import ./offers { Device, Update }
 import ./publishing
+import ./soundness
 import ./state { database, State }
 
 pub const options: listener.Options = listener.Options {
@@ -31,6 +32,7 @@ pub fn handle_connection(edit connection: listener.Connection, tokens: config.To
         Refusal(reason) => return refuse(edit connection, reason)
         error.Error(failure) => {
           Log.line("can't use the store: {failure}")
+          soundness.forget()  // The damage may be new, and to more than one file.
           return refuse(edit connection, :down)
         }
         listener.EndReason(reason) => fail reason
@@ -107,6 +109,7 @@ fn receive_release(edit connection: listener.Connection, image: File, map: File)
     return connection.send(Reply.bad_map(mistake).line())
   }
 
+  soundness.forget()  // Most of those files will never be offered again.
   connection.send(Reply.published(image.checksum).line())
 }
 
