@@ -303,3 +303,48 @@ test "any functions that share a name are paired by their code, and only the res
     laid_out(named_for_partner(after, before)),
   )
 }
+
+// ## Repeated data
+
+// A sample, or just a base, followed by data that its map says nothing of.
+fn followed_by(sample: samples.Sample?, data: [u8]) -> Build {
+  maps.parse(concat([sample?.image else [], data]), sample?.map else "base 0")
+}
+
+fn with_bit_flipped(take data: List<u8>, at: Size) -> List<u8> {
+  data[at] ^= 1
+  data
+}
+
+test "a bit that's flipped in the second copy of 1 MiB takes a small patch" {
+  twice = noise(1 << 20, 1) + noise(1 << 20, 1)
+  edited = with_bit_flipped(twice, (1 << 20) + each(100, 0))
+  expect exact_patch(followed_by(none, twice), followed_by(none, edited)).size <= 64
+
+  (first, second) = (samples.make(4_000, 1), samples.make(4_000, 2))
+  expect exact_patch(followed_by(first, twice), followed_by(second, edited)).size <= 300
+}
+
+test "a release number in padding of zeros takes a small patch" {
+  builds = [1, 2].map(version => {
+    var sample = samples.make(4_000, version)
+    sample.image.grow_to(4 << 20, 0)
+    sample.image[2 << 20] = u8(version)
+    followed_by(sample, [])
+  })
+
+  expect exact_patch(builds[0], builds[1]).size <= 300
+}
+
+test "an edit to the first of 400 functions with one name and the same code takes a small patch" {
+  var image = List<u8>(), map = "base 0\n"
+  for number in 0..400 {
+    map.add("function init {image.size} 60\nabs32 {400 * 60 + 4 * number}\n")
+    image.extend(noise(60, 1))
+  }
+
+  for number in 0..400 { image.put_le32(u32(60 * number)) }
+
+  edited = with_bit_flipped(image, 30)
+  expect exact_patch(maps.parse(image, map), maps.parse(edited, map)).size <= 64
+}
