@@ -348,3 +348,66 @@ test "an edit to the first of 400 functions with one name and the same code take
   edited = with_bit_flipped(image, 30)
   expect exact_patch(maps.parse(image, map), maps.parse(edited, map)).size <= 64
 }
+
+// What firmware has outside its code. Each is the same wherever it occurs.
+type Filler = blob | short_record | odd_record | zeros | erased | pattern | flags | markers
+
+fn Filler.bytes(self) -> List<u8> {
+  match self {
+    :blob => noise(2_048, 1)
+    :short_record => noise(24, 2)
+    :odd_record => noise(333, 3)
+    :zeros => List.filled(1_000, u8(0))
+    :erased => List.filled(1_000, u8(0xff))
+    :pattern => copy "abc".repeat(300).bytes
+    :flags => noise(1_001, 4).map(byte => byte % 2)
+    :markers => noise(1_500, 5).map(byte => u8(Int(byte < 5)))
+  }
+}
+
+// An edit flips bits, writes zeros, or copies bytes from another place, so it may make one copy
+// look like another.
+type Ink = flipped | zeros | copied(from: u16)
+
+type Width = u8 where it < 12
+
+data Edit { at: u16, width: Width, ink: Ink }
+
+type Layout = List<(Filler, Width)> where 1 <= it.size <= 8
+type Edits = List<Edit> where it.size <= 4
+
+fn edited(data: [u8], edits: [Edit]) -> List<u8> {
+  var result = copy data
+  for Edit { at, width, ink } in edits {
+    for step in 0..=Int(width) {
+      place = (Int(at) + step) % data.size
+      result[place] = match ink {
+        :flipped => data[place] ^ 1
+        :zeros => 0
+        :copied(from) => data[(Int(from) + step) % data.size]
+      }
+    }
+  }
+
+  result
+}
+
+test "edits in place cost about what they do in unique data, even if the code before it moves" (
+  layout: Layout,
+  edits: Edits,
+  has_code: Bool,
+) {
+  repeated = layout.flat_map(((filler, copies)) => List.filled(copies + 1, filler.bytes()).join([]))
+  unique = noise(repeated.size, 6)
+  (first, second) = if has_code {
+    (some(samples.make(24, 1)), some(samples.make(24, 2)))
+  } else {
+    (none, none)
+  }
+
+  sizes = [repeated, unique].map(data => {
+    exact_patch(followed_by(first, data), followed_by(second, edited(data, edits))).size
+  })
+
+  expect sizes[0] <= sizes[1] + 24 * (edits.size + 1)
+}
