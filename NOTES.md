@@ -18,6 +18,7 @@ None.
 12. After going back, an update still gives me exactly the latest image.
 13. Going back never starts me from an image that nothing has checked.
 14. While the server's latest image is sound, no damaged field table, patch or packed copy keeps me from getting exactly that image.
+15. Changing a few bytes in place gives me a small patch, however often the same data occurs in the image.
 
 ## Other rules
 - Publishing an older image again rolls every device back to it, since a repeated release and a rollback are the same request. Publishing an image with another map replaces its map.
@@ -39,6 +40,8 @@ None.
 - If a file doesn't read back, the server logs that and does without it for that offer, and the next offer reads it again. A packed copy counts as plain, and a plain table or patch gives way to the whole image. A device that has its own table is still patched. Nothing is made again.
 - The server makes one patch at a time. Callers that are waiting for the same patch share one attempt at it, and if that fails, the next caller causes another. A caller that has waited 45 s for its patch is told `busy`.
 - Functions are matched by name, then by body, and what's left by searching for runs of the same bytes. Among functions that share a name, those with the same code, apart from what their address fields hold, are paired wherever they lie, and only the rest in order. The same code has the same kinds of field in the same places.
+- Where a run of bytes occurs more than once, the search prefers the copy that went as far as the code or data beside it. Each copy in the old image is used at most once, so a release that has more copies or more zero padding sends the extra bytes.
+- If two images have the same size and few bytes differ, the server also tries a patch in which nothing moves, and uses the smaller.
 - An address that points outside all the moved code and data is predicted to stay the same.
 - An image can't be empty.
 - A device switches to the new slot as soon as it has checked it, and leaves the old image in the other.

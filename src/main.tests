@@ -1013,7 +1013,7 @@ fn expected_files(
   known = source else return [whole]
   if known.image.bytes == latest.image.bytes { return [] }
 
-  patch = patches.make(known.image, latest.image, matching.find_moves(known, latest))
+  patch = matching.make_patch(known, latest)
   if patch.size >= latest.image.bytes.size { return [whole] }
   needed: List<List<u8>> = if table == known.image.field_table() {
     [as_sent(patch, says_gzip)]

@@ -3,6 +3,7 @@
 import /share/addresses
 import /share/images { Image }
 import /share/maps { Build, Function, Name }
+import /share/patches { Firmware }
 import /share/prediction { Move }
 
 // One of the two images. Its fields are blanked, so that code looks the same wherever it's linked.
@@ -11,8 +12,34 @@ type Side { bytes: List<u8>, marks: [u8], is_matched: List<Bool> }
 // No byte on either side is in two moves.
 type Matcher { before: Side, after: Side, moves: List<Move> = [] }
 
+// Among functions that are alike, one that's edited makes the others seem to have moved. So if few
+// bytes have changed, this also tries leaving everything in place.
+pub fn make_patch(before: Build, after: Build) -> List<u8> {
+  claim patches.apply_on_device(before.image.bytes, before.image.field_table(), result)
+    == Firmware { image: after.image.bytes, field_table: after.image.field_table() }
+
+  (old_bytes, new_bytes) = (before.image.bytes, after.image.bytes)
+  (moves, unmoved) = (find_moves(before, after), [Move { from: 0, to: 0, size: old_bytes.size }])
+  patch = patches.make(before.image, after.image, moves)
+  proof patches.is_exact_on_device(before, after, moves)
+  if old_bytes.size != new_bytes.size or moves == unmoved { return patch }
+  if 2 * count_changes(old_bytes, new_bytes) >= patch.size { return patch }
+
+  in_place = patches.make(before.image, after.image, unmoved)
+  proof patches.is_exact_on_device(before, after, unmoved)
+  if in_place.size < patch.size { in_place } else { patch }
+}
+
+fn count_changes(before: [u8], after: [u8]) -> Int {
+  require before.size == after.size
+
+  var count = 0
+  for at, byte in before { count += Int(byte != after[at]) }
+  count
+}
+
 // Returns moves that are inside both images, in the order of the old one, and don't overlap.
-pub fn find_moves(before: Build, after: Build) -> List<Move> {
+fn find_moves(before: Build, after: Build) -> List<Move> {
   var matcher = Matcher { before: Side.of(before.image), after: Side.of(after.image) }
   matcher.pair_functions(before.functions, after.functions, :name_and_code)
   matcher.pair_functions(before.functions, after.functions, :name)
@@ -21,7 +48,8 @@ pub fn find_moves(before: Build, after: Build) -> List<Move> {
   matcher.moves.sort_by_int(move => move.to)
   matcher.pair_functions(before.functions, after.functions, :body)
   matcher.grow_moves()
-  matcher.search()
+  matcher.search(:first)
+  matcher.search(:later)
   matcher.joined_moves()
 }
 
@@ -138,15 +166,17 @@ const stride = 8
 
 const multiplier: u64 = 0x9e37_79b9_7f4a_7c15
 
-// A hash table of where the old image's windows begin. A slot has the first with its hash.
-type Windows { starts: List<u32?> }
+// A hash table of where the old image's free windows begin. A slot has the first with its hash, and
+// `next` leads from each window to the one after it in that slot.
+type Windows { starts: List<u32?>, next: List<u32?> }
 
 fn Windows.of(side: Side) -> Windows {
-  var windows = Windows { starts: List.filled(2 * side.bytes.size / stride + 1, none) }
-  for from in 0..side.bytes.size - window + 1 by stride {
+  count = side.bytes.size / stride
+  var windows = Windows { starts: List.filled(2 * count + 1, none), next: List.filled(count, none) }
+  for index in reverse 0..count - window / stride + 1 {
+    from = index * stride
     if not side.has_free_window(from) { continue }
-    slot = windows.slot(side.bytes, from)
-    if windows.starts[slot] is none { windows.starts[slot] = u32(from) }
+    windows.next[index] = replace(edit windows.starts[windows.slot(side.bytes, from)], u32(from))
   }
 
   windows
@@ -159,15 +189,85 @@ fn Windows.slot(self, bytes: [u8], at: Int) -> Int {
 
 fn Side.has_free_window(self, at: Int) -> Bool { not @is_matched[at..at + window].has(true) }
 
-fn Matcher.search(edit self) {
-  windows = Windows.of(@before)
-  for to in 0..@after.bytes.size - window + 1 {
-    if not @after.is_free(to) { continue }
-    from = Int(windows.starts[windows.slot(@after.bytes, to)] else continue)
-    if every step in 0..window { @can_match(from + step, to + step) } {
-      @add(@grown(Move { from, to, size: window }))
+// A run that occurs many times, such as padding, matches in many places. So its later copies wait
+// until every first copy has been looked for, which finds the data that lies among them.
+type Copies = first | later
+
+// Later copies are only worth finding if they're long. This shares no factor with `stride`, so it
+// still meets a window of every run of 72 bytes.
+const later_step = 7
+
+// Searches each gap that the moves leave in the new image.
+fn Matcher.search(edit self, copies: Copies) {
+  var windows = Windows.of(@before)
+  start = Move { from: 0, to: 0, size: 0 }
+  end = Move { from: @before.bytes.size, to: @after.bytes.size, size: 0 }
+  known = [start] + @moves.sorted_by(move => move.to) + [end]
+  for index in 1..known.size {
+    (left, right) = (known[index - 1], known[index])
+    var neighbors = [right, left, left], to: Int = left.to + left.size
+    while to + window <= right.to {
+      found = match copies {
+        :first => @first_copy(edit windows, to)
+        :later => @later_copy(edit windows, neighbors, to)
+      }
+
+      if found is some(run) {
+        move = @run_or_in_place(run, neighbors, to)
+        @add(move)
+        neighbors[2] = move
+        to = move.to + move.size
+      } else {
+        to += if copies is :first { 1 } else { later_step }
+      }
     }
   }
+}
+
+fn Matcher.first_copy(self, edit windows: Windows, to: Int) -> Move? {
+  slot = windows.slot(@after.bytes, to)
+  run = try @run_at(Int(try windows.starts[slot]), to)
+  windows.starts[slot] = none
+  run
+}
+
+// Erased flash is left alone, since that's what is predicted where nothing has moved.
+fn Matcher.later_copy(self, edit windows: Windows, neighbors: [Move], to: Int) -> Move? {
+  if @after.bytes[to] == prediction.erased_flash { return none }
+  for neighbor in neighbors {
+    if @run_beside(neighbor, to) is some(run) { return run }
+  }
+
+  slot = windows.slot(@after.bytes, to)
+  while windows.starts[slot] is some(from) and not @before.has_free_window(from) {
+    windows.starts[slot] = windows.next[from / stride]
+  }
+
+  @run_at(Int(try windows.starts[slot]), to)
+}
+
+// Data that was edited in place has gone as far as its neighbors, and matches again just after the
+// edit. That copy is taken over the `run` that was found, if it goes on for as long.
+fn Matcher.run_or_in_place(self, run: Move, neighbors: [Move], to: Int) -> Move {
+  var best = run
+  for neighbor in neighbors {
+    for at in to..=to + window {
+      in_place = @run_beside(neighbor, at) else continue
+      if in_place.to + in_place.size >= best.to + best.size { best = in_place }
+      break
+    }
+  }
+
+  best
+}
+
+// Returns the run at `to` that went the same distance as this move, if there is one.
+fn Matcher.run_beside(self, move: Move, to: Int) -> Move? { @run_at(move.from + to - move.to, to) }
+
+// Returns the run of free bytes that are the same around these places, if a window of them is.
+fn Matcher.run_at(self, from: Int, to: Int) -> Move? {
+  if not every step in 0..window { @can_match(from + step, to + step) } { return none }
+  @grown(Move { from, to, size: window })
 }
 
 // ## A short table

@@ -30,7 +30,7 @@ fn exact_patch(before: Build, after: Build) -> List<u8> {
   landed = moves.sorted_by(move => move.to)
   expect every i in 1..landed.size { landed[i - 1].to + landed[i - 1].size <= landed[i].to }
 
-  patch = patches.make(before.image, after.image, moves)
+  patch = make_patch(before, after)
   expect patches.apply(before.image, patch) == after.image
   patch
 }

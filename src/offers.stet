@@ -386,16 +386,13 @@ fn make_patch(old_upload: Upload, source: Release, new_upload: Upload, latest: R
   claim before Finding.new(from, to, kept) {
     from == source
       and to == latest
-      and last patches.make returned made
+      and last matching.make_patch returned made
       and (kept is none) == (made.size >= latest.image.size)
   }
 
   (before, after) = (old_upload.build(source), new_upload.build(latest))
-  moves = matching.find_moves(before, after)
-  patch = patches.make(before.image, after.image, moves)
+  patch = matching.make_patch(before, after)
   if patch.size >= after.image.bytes.size { return Finding(source, latest, none) }
-
-  proof patches.is_exact_on_device(before, after, moves)
   Finding(source, latest, (files.describe(:patch, patch), patch))
 }
 
