@@ -881,6 +881,31 @@ test "two runs that go back at once take turns" {
   })
 }
 
+// ## What a run reports
+
+test "a run that has switched succeeds though it can't print, and says what it couldn't" {
+  with_programs(() => {
+    (first, _) = updated_twice()
+    third = release(3, function_count: 8)
+    (arguments, image) = each(("--back", first), ("--server server:8090", third))
+    run = host("laptop").start_command("flash {arguments}", "device", has_piped_output: true)
+    run.close_output()
+    expect run.wait_for_exit(1m) == 0 and running() == image
+    expect run.stderr().contains("couldn't print \"slot b is now active, with {sum(image)}\"")
+  })
+}
+
+test "an update that has switched succeeds though it can't clear away a download" {
+  with_programs(() => {
+    _ = updated_twice()
+    third = release(3, function_count: 8)
+    host("laptop").write_file("flash/download.fields/inside", "kept")
+    result = update()
+    expect result.exit_code == 0 and result.stdout.ends_with(switched("b", third).stdout)
+    expect names(result, "download.fields") and running() == third and stat("download") is none
+  })
+}
+
 type Step = publish_first | publish_second | publish_third | update | back
 type Steps = List<Step> where it.size <= 16
 
