@@ -906,6 +906,41 @@ test "an update that has switched succeeds though it can't clear away a download
   })
 }
 
+// A crash ends a run as a signal does.
+fn was_killed(result: CommandResult) -> Bool { result.exit_code > 128 }
+
+test "whatever fails, an update exits with 0 exactly if it has switched" {
+  set_time_limit(120s)
+  with_programs(() => {
+    (first, second) = two_releases()
+    result = simulate(() => update())
+    if was_killed(result) or result.stderr.contains("either slot may be active") { return }
+    expect running() == if result.exit_code == 0 { second } else { first }
+  })
+}
+
+test "whichever sync fails, an update's exit code says which slot it will start from" {
+  with_programs(() => {
+    (first, second) = two_releases()
+    host("laptop").set_disk_fault(:error_after(each(0..16)))
+    recovers = each(true, false)
+    (result, _) = tasks.all(
+      () => update(),
+      () => {
+        deadline = Clock.monotonic() + 300ms  // The update is over by then.
+        while Clock.monotonic() < deadline and not has_a_sync_failed() { _ = tasks.sleep(100us) }
+        if recovers { host("laptop").set_disk_fault(:ok) }
+      },
+    )
+
+    if result.stderr.contains("either slot may be active") {
+      expect result.exit_code == 1 and not recovers
+    } else {
+      expect running() == if result.exit_code == 0 { second } else { first }
+    }
+  })
+}
+
 type Step = publish_first | publish_second | publish_third | update | back
 type Steps = List<Step> where it.size <= 16
 

@@ -77,6 +77,11 @@ fn update(flash: Flash, edit server: Client) {
     }
   }
 
+  // **A switch is a success.** Nothing fails after it. Nor does a run that switches use the
+  // console, whose lost output would change the exit code.
+  claim if fails { slots.Flash.install never returned _ }
+  claim not Console.print called or not slots.Flash.install called
+
   image = flash.active_image()
   checksum = checksums.of(image)
   stored = flash.field_table()
@@ -124,6 +129,10 @@ fn go_back(path: Path) {
     slots.Flash.activate,
   ]
   claim never uses network
+
+  // **A switch is a success,** as in an update.
+  claim if fails { slots.Flash.go_back never returned _ }
+  claim Console.print never called
 
   flash = slots.open(path, create: false)
   report_switch(flash, flash.go_back())
