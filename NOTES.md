@@ -19,6 +19,7 @@ None.
 13. Going back never starts me from an image that nothing has checked.
 14. While the server's latest image is sound, no damaged field table, patch or packed copy keeps me from getting exactly that image.
 15. Changing a few bytes in place gives me a small patch, however often the same data occurs in the image.
+16. A run that reports failure has left me on the same slot, unless a signal ended it, or the disk failed during the switch itself and it says so.
 
 ## Other rules
 - Publishing an older image again rolls every device back to it, since a repeated release and a rollback are the same request. Publishing an image with another map replaces its map.
@@ -51,11 +52,12 @@ None.
 - An active image or its field table that can't be read counts as missing, whatever the cause, unless it's a symbolic link. The device names it on standard error, and exits with 0 if the update succeeds.
 - The device doesn't try to replace an active slot's field table that it can't read. It keeps the one that it fetched in `download.fields` until the update is done, so that the patch can resume.
 - A block of an unfinished download that can't be read back is fetched again.
-- An update stops at a file that it can't write, and at a spare slot that it can't read back.
+- Until it has switched, an update stops at a file that it can't write or remove, and at a spare slot that it can't read back.
 - A device's folder may be reached through a symbolic link, but an update stops if a file that it needs there is one.
 - An update or `--back` waits up to a minute for another of either on the same device.
 - Each switch of slots first saves the checksums of the image that it goes to, and of the one that it leaves if that was checked. If they're missing, damaged or can't be read, `--back` refuses, and an update goes on without them.
 - An image that the device left counts by the checksum that it had when the device switched to it, so one that was damaged while it ran isn't gone back to. One that the update patched counts as the update found it. `--back` says that it has no checked image whether the slot never held one or has changed since, as it can't always tell which.
 - `--back` doesn't read the active image, so it works though that's damaged or can't be read.
 - `--back` doesn't create a folder that isn't there.
-- If the disk fails as `--back` switches, the device puts `active` back. If that fails too, it exits with 1 and says that either slot may be active.
+- A run that's up to date has switched nothing, so it still exits with 101 if it can't print that.
+- If the disk fails as an update or `--back` switches, the device puts `active` back. If that fails too, it exits with 1 and says that either slot may be active.

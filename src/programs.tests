@@ -604,7 +604,13 @@ test "whatever fails, going back leaves both images whole, and its exit code say
 
     expect images_and_tables() == before
     if result.exit_code == 0 {
-      expect result == switched("b", first) and running() == first
+      if Stdout.write_unbuffered.calls.any(call => call.result is :failed(_)) {
+        expect result.stdout == "" and result.stderr.starts_with("couldn't print")
+      } else {
+        expect result == switched("b", first)
+      }
+
+      expect running() == first
     } else if result.exit_code == 1 and not result.stderr.contains("either slot may be active") {
       expect result.stdout == "" and running() == second
     }

@@ -1,6 +1,7 @@
 // Brings a device's firmware up to date, or switches it back to what it ran before.
 import cli
 import error
+import io
 import settings
 import system
 import /share/checksums { Checksum }
@@ -116,7 +117,10 @@ fn update(flash: Flash, edit server: Client) {
     :fields | :map => fail client.unexpected_reply()
   }
 
-  for journal in Journal.all { flash.discard_journal(journal) }
+  for journal in Journal.all {
+    flash.discard_journal(journal) catch e { Log.line("couldn't clear away a download: {e}") }
+  }
+
   report_switch(flash, latest)
 }
 
@@ -139,7 +143,12 @@ fn go_back(path: Path) {
 }
 
 fn report_switch(flash: Flash, image: Checksum) {
-  Console.print("slot {flash.active.other().name} is now active, with {checksums.text(image)}")
+  report("slot {flash.active.other().name} is now active, with {checksums.text(image)}")
+}
+
+// Prints a line that a run can succeed without.
+fn report(line: Str) {
+  io.write_stdout("{line}\n") catch e { Log.line("couldn't print {line}: {e}") }
 }
 
 fn ask(edit server: Client, image: Checksum, table: [u8]?) -> Offer {
@@ -154,7 +163,7 @@ fn fetch(flash: Flash, edit server: Client, file: File, kept_in: Journal = :usua
   plain = if file.plain_size is some(size) { unpack(contents, size) } else { contents }
   unpacked = file.plain_size.map(size => " ({size} unpacked)") else ""
   resumed = if kept > 0 { ", of which {kept} were kept from an earlier try" } else { "" }
-  Console.print("downloaded {file.kind.name}: {file.size} bytes{unpacked}{resumed}")
+  report("downloaded {file.kind.name}: {file.size} bytes{unpacked}{resumed}")
   plain
 }
 

@@ -98,22 +98,27 @@ pub fn Flash.install(self, image: [u8], table: [u8]?, expected: Checksum, patche
   // over once it has been found to hold the expected image.
   claim before Flash.write_image(_, slot, _) { slot != @active and not Flash.holds called }
   claim before Flash.activate(_, chosen) {
-    Flash.holds(slot: chosen, checksum: expected) returned true
+    if chosen != @active { Flash.holds(slot: chosen, checksum: expected) returned true }
   }
 
   // Its field table is saved before the switch.
   claim before Flash.activate(_, chosen) {
-    if table is some(wanted) {
+    if chosen != @active and table is some(wanted) {
       Flash.save_field_table(slot: chosen, table: wanted) returned _
     }
   }
 
   // So is its history, which names the image that was checked.
   claim before Flash.activate(_, chosen) {
-    any Flash.save_history(_, slot, saved) returned _ {
-      slot == chosen and saved.current == expected
+    if chosen != @active {
+      any Flash.save_history(_, slot, saved) returned _ {
+        slot == chosen and saved.current == expected
+      }
     }
   }
+
+  // It succeeds exactly if it has switched.
+  claim succeeds == (Flash.switch returned _)
 
   spare = @active.other()
   @write_image(spare, image)
@@ -123,7 +128,7 @@ pub fn Flash.install(self, image: [u8], table: [u8]?, expected: Checksum, patche
   // Without a patch, nothing shows that what's now in the active slot is sound.
   previous = patched else @history(@active)?.current
   @save_history(spare, History { current: expected, previous })
-  @activate(spare)
+  @switch()
 }
 
 // Switches to the spare slot if it still has the image that the device ran before, and returns
@@ -150,7 +155,8 @@ pub fn Flash.go_back(self) -> Checksum {
     }
   }
 
-  // It only succeeds if it has switched, and to the image whose checksum it returns.
+  // It succeeds exactly if it has switched, and to the image whose checksum it returns.
+  claim succeeds == (Flash.switch returned _)
   claim if succeeds {
     last Flash.activate(_, chosen) returned _
       and chosen != @active
@@ -164,18 +170,25 @@ pub fn Flash.go_back(self) -> Checksum {
   if not @holds(spare, previous) { fail no_checked_image() }
 
   @save_history(spare, History { current: previous, previous: current })
-  @activate(spare) catch e {
-    // It may have failed after it replaced the file, and a retry would then go forward again.
-    @undo_switch() catch _ { fail error.other("{e}, so either slot may be active") }
-    fail e
-  }
-
+  @switch()
   previous
 }
 
 // The device can't tell a slot that has changed from one that never held a checked image.
 fn no_checked_image() -> error.Error {
   error.other("can't go back, since the device has no checked image to go back to")
+}
+
+// Makes the spare slot active. If this fails, the device is still on its slot or says otherwise.
+fn Flash.switch(self) {
+  claim succeeds == (Flash.activate(slot: @active.other()) returned _)
+  claim if fails { Flash.undo_switch called }
+
+  @activate(@active.other()) catch e {
+    // It may have failed after it replaced the file.
+    @undo_switch() catch _ { fail error.other("{e}, so either slot may be active") }
+    fail e
+  }
 }
 
 fn Flash.undo_switch(self) {
