@@ -17,10 +17,12 @@ with scenarios
 
 const token = "0123456789abcdef0123"
 
-fn with_programs(scene: fn()) {
+fn with_programs(scene: fn()) { with_token_known(token, scene) }
+
+fn with_token_known(known: Str, scene: fn()) {
   scenarios.run(
     server.main,
-    settings: ["--listen", "0.0.0.0:8090", "TOKENS=team:{token}"],
+    settings: ["--listen", "0.0.0.0:8090", "TOKENS=team:{known}"],
     other_programs: name => if name == "team" { team.main() } else { device.main() },
     scene,
   )
@@ -31,7 +33,7 @@ fn run_team(arguments: Str) -> CommandResult {
 }
 
 fn publish(with_token: Str = token) -> CommandResult {
-  run_team("TOKEN={with_token} publish image map --server server:8090")
+  run_team("TOKEN='{with_token}' publish image map --server server:8090")
 }
 
 // Publishes a version of the sample, and returns its image.
@@ -63,6 +65,26 @@ test "the team is told why an image wasn't published" {
     host("desk").write_file("image", image)
     host("desk").write_file("map", map)
     expect publish(with_token) == CommandResult { exit_code: 1, stderr: "error: {message}\n" }
+  })
+}
+
+fn bad_token(problem: Str) -> CommandResult {
+  CommandResult { exit_code: 2, stderr: "error: TOKEN: it has {problem}\n" }
+}
+
+test "the team is told what's wrong with a token that can't be sent, even with no server" {
+  with_programs(() => {
+    _ = run_team("sample image map --functions 8")
+    kill()
+    expect publish("correct horse battery staple") == bad_token("white space")
+    expect publish("x".repeat(801)) == bad_token("over 800 bytes")
+  })
+}
+
+test "a token of 800 letters publishes" {
+  with_token_known("x".repeat(800), () => {
+    _ = run_team("sample image map --functions 8")
+    expect publish("x".repeat(800)).exit_code == 0
   })
 }
 
