@@ -3,6 +3,7 @@ import file_details
 import gzip
 import io
 import random
+import shlex
 import tasks
 import server/scenarios { CommandResult, host, kill, set_disk_fault, start }
 import /share/checksums
@@ -33,7 +34,7 @@ fn run_team(arguments: Str) -> CommandResult {
 }
 
 fn publish(with_token: Str = token) -> CommandResult {
-  run_team("TOKEN='{with_token}' publish image map --server server:8090")
+  run_team("TOKEN={shlex.join([with_token])} publish image map --server server:8090")
 }
 
 // Publishes a version of the sample, and returns its image.
@@ -85,6 +86,26 @@ test "a token of 800 letters publishes" {
   with_token_known("x".repeat(800), () => {
     _ = run_team("sample image map --functions 8")
     expect publish("x".repeat(800)).exit_code == 0
+  })
+}
+
+test "any token is either understood by the server, or refused with the reason" (ending: Text) {
+  with_programs(() => {
+    _ = run_team("sample image map --functions 8")
+
+    // No variable can hold a NUL.
+    guess = each("x", "x".repeat(799), "é".repeat(400), "x".repeat(900))
+      + each("", " ", "\t", "\n", "\r")
+      + ending.replace("\0", "")
+    expected = if guess.char_list().any(char => char.is_space()) {
+      bad_token("white space")
+    } else if guess.size > 800 {
+      bad_token("over 800 bytes")
+    } else {
+      CommandResult { exit_code: 1, stderr: "error: the server refused: the token is wrong\n" }
+    }
+
+    expect publish(guess) == expected
   })
 }
 
