@@ -45,6 +45,7 @@ None.
 - If two images have the same size and few bytes differ, the server also tries a patch in which nothing moves, and uses the smaller.
 - An address that points outside all the moved code and data is predicted to stay the same.
 - An image can't be empty.
+- White space in a token is any of Unicode's, even at either end. A token with both faults is refused for that.
 - A device switches to the new slot as soon as it has checked it, and leaves the old image in the other.
 - After a field table, a device takes only a patch. If it's offered a second table or a whole image, it exits with 1, and the next run takes that offer.
 - A device asks for a damaged block three times in all. It doesn't reconnect by itself: it exits with 1, and the next run resumes.

@@ -9,6 +9,9 @@ import /share/client
 import /share/files { File, Kind }
 import /share/samples
 
+// With this many bytes, the longest request still fits in the protocol's line.
+const max_token_size = 800
+
 // Makes and publishes firmware.
 type Command =
   | sample(image: cli.File, map: cli.File, Sample)  // make up an image and its map
@@ -36,8 +39,23 @@ fn read_upload(kind: Kind, path: Path) -> (File, List<u8>) {
   (files.describe(kind, contents), contents)
 }
 
-fn publish(image_path: Path, map_path: Path, server: settings.Peer) {
+// A token is sent as one word of a line.
+fn read_token() -> settings.Secret {
   token = settings.secret("TOKEN") else fail settings.invalid("TOKEN", "it isn't set")
+  text = "{token.expose()}"
+  if text.char_list().any(char => char.is_space()) {
+    fail settings.invalid("TOKEN", "it has white space")
+  }
+
+  if text.size > max_token_size {
+    fail settings.invalid("TOKEN", "it has over {max_token_size} bytes")
+  }
+
+  token
+}
+
+fn publish(image_path: Path, map_path: Path, server: settings.Peer) {
+  token = read_token()
   (image, image_bytes) = read_upload(:image, image_path)
   (map, map_bytes) = read_upload(:map, map_path)
 
