@@ -247,18 +247,25 @@ fn Matcher.later_copy(self, edit windows: Windows, neighbors: [Move], to: Int) -
 }
 
 // Data that was edited in place has gone as far as its neighbors, and matches again just after the
-// edit. That copy is taken over the `run` that was found, if it goes on for as long.
+// edit. That copy is taken over the `run` that was found, if it goes on for as long. A second edit
+// may be all that makes the other copy look better, so it may pass one of those too.
 fn Matcher.run_or_in_place(self, run: Move, neighbors: [Move], to: Int) -> Move {
-  var best = run
+  var best = run, best_end = run.to + run.size
   for neighbor in neighbors {
-    for at in to..=to + window {
-      in_place = @run_beside(neighbor, at) else continue
-      if in_place.to + in_place.size >= best.to + best.size { best = in_place }
-      break
-    }
+    in_place = @run_after_edit(neighbor, to) else continue
+    last = @run_after_edit(neighbor, in_place.to + in_place.size) else in_place
+    if last.to + last.size >= best_end { (best, best_end) = (in_place, last.to + last.size) }
   }
 
   best
+}
+
+fn Matcher.run_after_edit(self, neighbor: Move, to: Int) -> Move? {
+  for at in to..=to + window {
+    if @run_beside(neighbor, at) is some(run) { return run }
+  }
+
+  none
 }
 
 // Returns the run at `to` that went the same distance as this move, if there is one.

@@ -411,3 +411,14 @@ test "edits in place cost about what they do in unique data, even if the code be
 
   expect sizes[0] <= sizes[1] + 24 * (edits.size + 1)
 }
+
+test "a second edit that makes another copy look better doesn't lead the search astray" {
+  data = Filler.markers.bytes()
+  edits = [
+    Edit { at: 94, width: 11, ink: :copied(61_414) },
+    Edit { at: 411, width: 11, ink: :copied(24_254) },
+  ]
+  (first, second) = (followed_by(samples.make(24, 1), data), samples.make(24, 2))
+  expect exact_patch(first, followed_by(second, edited(data, edits))).size
+    <= exact_patch(first, followed_by(second, data)).size + 24
+}
