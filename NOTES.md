@@ -1,7 +1,7 @@
 # Notes
 
 ## Open questions
-None.
+- **Should a factory image that the first program with `--back` patched still be gone back to?** That program's history is the same whether it patched the image or replaced a damaged one. Rule 13 outranks going back, so such a device refuses until an update has switched its slots again.
 
 ## Rules that must always hold
 1. A patch gives me exactly the new image, even where every prediction is wrong.

@@ -17,6 +17,9 @@ type Matcher { before: Side, after: Side, moves: List<Move> = [] }
 pub fn make_patch(before: Build, after: Build) -> List<u8> {
   claim patches.apply_on_device(before.image.bytes, before.image.field_table(), result)
     == Firmware { image: after.image.bytes, field_table: after.image.field_table() }
+  claim any patches.make(source, wanted, _) returned made {
+    source == before.image and wanted == after.image and made == result
+  }
 
   (old_bytes, new_bytes) = (before.image.bytes, after.image.bytes)
   (moves, unmoved) = (find_moves(before, after), [Move { from: 0, to: 0, size: old_bytes.size }])

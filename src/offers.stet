@@ -161,6 +161,15 @@ fn next_step(device: Device, left_plain: File?) -> Step? {
 // If a file that the update would take is damaged, returns the job to count as failed so that it
 // does without. A table is no use without its patch, and nothing can stand in for the plain image.
 fn find_damage(state: State, device: Device, step: Step) -> Job? {
+  // It only gives up a packed copy that didn't read back, or the patch if a plain file didn't.
+  claim if result is some(job) {
+    last soundness.is_sound(file) returned false and match job {
+      :pack(plain) =>
+        file.is_packed() and [step.file, step.then else step.file].has(Parcel { plain, sent: file })
+      :compare(_, _) => not file.is_packed() and not is_plain_image(file)
+    }
+  }
+
   for parcel in [step.file, step.then else step.file] {
     if is_plain_image(parcel.sent) or soundness.is_sound(parcel.sent) { continue }
     if parcel.sent.is_packed() { return :pack(parcel.plain) }
