@@ -89,6 +89,24 @@ test "a block's check is the CRC-32 of the file's checksum, its number and its b
   })
 }
 
+test "pipelined requests are answered in order, until one is refused" {
+  with_server(() => {
+    _ = publish("team", "abc")
+    abc = sum("abc")
+    requests = [
+      "OFFER {unknown}\n",
+      "BLOCK image {abc} 0\n",
+      "OFFER {abc}\n",
+      "BLOCK image {abc} 1\n",
+      "OFFER {abc}\n",
+    ]
+    reply = write_bytes("device", requests.join(""), 10s)
+    expect reply.bytes()
+      == "DOWNLOAD image {abc} 3 {abc}\nBLOCK 3 e680ef91\nabcCURRENT\nERR missing\n"
+    expect reply.is_closed()
+  })
+}
+
 test "nothing is offered or sent that wasn't published" {
   with_server(() => {
     expect send("early", "OFFER {sum("unknown")}\n") == "ERR empty"
@@ -161,6 +179,15 @@ test "a map with a mistake publishes nothing" {
   with_server(() => {
     expect publish("team", "first image", "base 0\nabs32 8\n") == "ERR map 2 outside"
     expect send("device", "OFFER {sum("unknown")}\n") == "ERR empty"
+  })
+}
+
+test "the team can publish on the connection that was told of a mistake in its map" {
+  with_server(() => {
+    expect publish("team", "abc", "base 0\nabs32 0") == "ERR map 2 outside"
+    reply = write_bytes("team", "", 1s)
+    expect reply.bytes() == "" and not reply.is_closed()
+    expect publish("team", "abc", "base 0") == "PUBLISHED {sum("abc")}"
   })
 }
 
@@ -256,6 +283,29 @@ test "the field table counts toward the size of a patch, for a caller that's mis
     for image in [first, second] { _ = publish("team", image, map) }
     expect send("device", "OFFER {sum(first)}\n") == whole_offer(second)
     expect ask("device", maps.parse(first, map).image).starts_with("DOWNLOAD patch ")
+  })
+}
+
+test "the whole image wins a tie with the patch, or with the table and the patch" {
+  with_server(() => {
+    // The patch has 11 bytes, and the table 1.
+    (size, with_table, without_table) =
+      each((11, "image", "image"), (12, "patch", "image"), (13, "patch", "fields"))
+    first = List.filled_by(size, at => u8(at + 1))
+    second = first[..size - 1] + [0]
+    for image in [first, second] { _ = publish("team", image, "base 0\nfunction f 0 {size}") }
+
+    word = each("", " gzip")
+    for (has, kind) in [("{sum(first)} {sum([0])}", with_table), (sum(first), without_table)] {
+      offer = send("device", "OFFER {has}{word}\n")
+      file = fetch("device", offer)
+      expect offer == "DOWNLOAD {kind} {sum(file)} {file.size} {sum(second)}"
+      match kind {
+        "image" => expect file == second
+        "fields" => expect file == [0]
+        else => expect file.size == 11
+      }
+    }
   })
 }
 

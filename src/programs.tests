@@ -82,6 +82,14 @@ test "the team is told what's wrong with a token that can't be sent, even with n
   })
 }
 
+test "the team is told if TOKEN is unset or empty" {
+  with_programs(() => {
+    _ = run_team("sample image map --functions 8")
+    expect run_team("{each("", "TOKEN= ")}publish image map --server server:8090")
+      == CommandResult { exit_code: 2, stderr: "error: TOKEN: it isn't set\n" }
+  })
+}
+
 test "a token of 800 letters publishes" {
   with_token_known("x".repeat(800), () => {
     _ = run_team("sample image map --functions 8")
@@ -728,6 +736,27 @@ test "a device can leave an image that was damaged while it ran, and doesn't ret
     host("laptop").write_file("flash/a.bin", second[1..])
     if each(true, false) { expect go_back() == switched("b", first) } else { _ = downloads() }
     expect go_back() == refused()
+  })
+}
+
+test "a device that's reached through a link can leave an image that it can't read" {
+  with_programs(() => {
+    laptop = host("laptop")
+    laptop.run_function(() => {
+      io.make_folders("flash")
+      file_details.make_symlink("flash", "link")
+    })
+
+    first = release(1)
+    expect laptop.run_command("link --server server:8090", program: "device").exit_code == 0
+    second = release(2)
+    expect laptop.run_command("link --server server:8090", program: "device").exit_code == 0
+    expect laptop.read_file("flash/active") == "a\n" and running() == second
+
+    obstruct("a.bin", :folder)
+    expect laptop.run_command("link --back", program: "device") == switched("b", first)
+    again = laptop.run_command("link --back", program: "device")
+    expect again.exit_code == 1 and again.stderr.contains("a.bin") and running() == first
   })
 }
 

@@ -21,14 +21,14 @@ fn with_device(scene: fn()) {
   })
 }
 
-// Runs the device while `serve` plays the server, which then hangs up. `table` is the field
-// table that the device should say it has.
-fn update_from(table: Str? = none, serve: fn()) -> CommandResult {
+// Runs the device while `serve` plays the server, which then hangs up. `table` and `image` are what
+// the device should say it has.
+fn update_from(table: Str? = none, image: Str = old_image, serve: fn()) -> CommandResult {
   table_word = table.map(contents => " {sum(contents)}") else ""
   (result, _) = tasks.all(
     () => run_command("flash --server 127.0.0.1:9000"),
     () => {
-      expect reply("") == "OFFER {sum(old_image)}{table_word} gzip\n"
+      expect reply("") == "OFFER {sum(image)}{table_word} gzip\n"
       serve()
       close("server")
     },
@@ -205,6 +205,25 @@ test "the device doesn't go back to an image that an update wrote and rejected" 
   })
 }
 
+test "a patch that doesn't apply, or the offer of a map, writes no slot" {
+  with_device(() => {
+    write_file("flash/a.bin", "abc")
+    write_file("flash/a.fields", "\0")
+    patch: List<u8> = [0, 3]
+    (kind, message) =
+      each(("patch", "the patch doesn't apply"), ("map", "the server's reply makes no sense"))
+    result = update_from("\0", "abc", () => {
+      asked = reply("DOWNLOAD {kind} {sum(patch)} 2 {sum("new")}\n")
+      expect asked == if kind == "map" { "" } else { "BLOCK patch {sum(patch)} 0\n" }
+      if kind == "patch" { _ = reply(block(patch, 0)) }
+    })
+
+    expect result.exit_code == 1 and result.stderr == "error: {message}\n"
+    expect read_file("flash/active") is none and read_file("flash/a.bin") == "abc"
+    expect read_file_bytes("flash/b.bin") is none
+  })
+}
+
 test "after a field table, the device fetches nothing but a patch" {
   with_device(() => {
     table_offer = "DOWNLOAD fields {sum("table")} 5 {sum("new")}\n"
@@ -263,6 +282,15 @@ test "a packed image is installed plain, and what was kept of it counts packed b
       == "downloaded image: {packed.size} bytes (82868 unpacked), "
         + "of which 32768 were kept from an earlier try"
     expect is_installed(image)
+  })
+}
+
+test "a packed image may be several gzip streams, with zeros after the last" {
+  with_device(() => {
+    main_host().run_function(() => io.remove("flash/a.bin"))
+    packed = gzip.compress("abc") + gzip.compress("def") + List.filled(8, u8(0))
+    result = update_from(image: "", () => { _ = send_packed("image", packed, "abcdef", 6) })
+    expect result.exit_code == 0 and is_installed("abcdef")
   })
 }
 
