@@ -13,7 +13,8 @@ import server/saved_state
 import server/saved_state_disk
 import server/work_queue
 import /share/files
-import ./offers
+import ./jobs
+import ./making
 import ./publishing
 import ./soundness
 import ./state { database }
@@ -30,8 +31,8 @@ claim never uses state.State.publish except [publishing.publish]
 
 claim never uses saved_state.Database.change except [
   publishing.publish,
-  offers.compare,
-  offers.pack,
+  making.compare,
+  making.pack,
 ]
 
 data Options is cli.Cli {
@@ -49,7 +50,7 @@ fn run_listener(address: net.Address, tokens: config.Tokens) {
     port => Console.line("listening on {address.line_with_port(port)}"),
     connection => talk.handle_connection(edit connection, tokens),
     talk.send_goodbye,
-    background: offers.run_jobs,
+    background: jobs.run_workers,
   )
   if not has_listened { tasks.quit(1) }
 }
@@ -59,9 +60,9 @@ fn main() {
   options = cli.read<Options>("server")
   tokens = config.tokens_from_env("TOKENS")
   with saved_state.Store = saved_state_disk.open(database, store_options),
-      offers.Comparisons = work_queue.new(system.no_limit),
-      offers.Packings = work_queue.new(system.no_limit),
-      soundness.Readings = work_queue.new(system.no_limit),
+      jobs.Comparisons = work_queue.new(system.no_limit),
+      jobs.Packings = work_queue.new(system.no_limit),
+      jobs.Readings = work_queue.new(system.no_limit),
       soundness.Sound = soundness.Record() {
     database.upkeep().run(() => run_listener(options.listen, tokens))
   }

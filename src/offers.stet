@@ -1,26 +1,10 @@
-// Decides what a device should download. A patch or a packed copy is made when the first device
-// needs it, and saved for the others.
-import cores
-import error
-import tasks
-import server/rules
-import server/store
-import server/work_queue
+// Decides what a device should download.
 import /share/checksums { Checksum }
 import /share/files { File }
-import /share/patches
 import /share/protocol { Offer, Refusal }
-import ./matching
-import ./soundness
-import ./state {
-  database, Comparison, Finding, is_patch_between, is_plain_image, Packing, Parcel, Release, State,
-  Upload,
-}
-
-const max_wait_for_patch = 45s
-
-// An offer may wait for a patch and three packed copies, and a device gives up after two minutes.
-const max_wait_for_packing = 20s
+import ./jobs { Job }
+import ./making { Pair }
+import ./state { database, Comparison, is_patch_between, is_plain_image, Parcel, State }
 
 // `image` and `fields` are the checksums of what the device has, both plain.
 pub data Device { image: Checksum, fields: Checksum?, can_unpack: Bool }
@@ -114,9 +98,6 @@ fn Update.progress_of(self, device: Device) -> Progress? {
 
 fn Update.fetched(self, device: Device) -> Size { @progress_of(device)?.total else 0 }
 
-// What has to be made before a download can be chosen.
-type Job = compare(source: Release, latest: Release) | pack(File)
-
 // Returns none if the device is up to date. If its table was offered against an image that was
 // `left_plain`, a packed copy that has been made since mustn't lower its limit and so stop it.
 fn next_step(device: Device, left_plain: File?) -> Step? {
@@ -125,7 +106,7 @@ fn next_step(device: Device, left_plain: File?) -> Step? {
   claim before choose(_, for_device, failed) {
     for_device == device and every job in failed {
       (job is :pack(file) and file == left_plain)
-        or run_in_turn(job) returned false
+        or jobs.run(job) returned false
         or find_damage returned some(job)
     }
   }
@@ -153,7 +134,7 @@ fn next_step(device: Device, left_plain: File?) -> Step? {
       :download(step) => failed.push(find_damage(state, device, step) else return step)
 
       // The team may publish during this wait, so look at the state again afterward.
-      :needs(job) => if not run_in_turn(job) { failed.push(job) }
+      :needs(job) => if not jobs.run(job) { failed.push(job) }
     }
   }
 }
@@ -163,26 +144,26 @@ fn next_step(device: Device, left_plain: File?) -> Step? {
 fn find_damage(state: State, device: Device, step: Step) -> Job? {
   // It only gives up a packed copy that didn't read back, or the patch if a plain file didn't.
   claim if result is some(job) {
-    last soundness.is_sound(file) returned false and match job {
+    last jobs.is_sound(file) returned false and match job {
       :pack(plain) =>
         file.is_packed() and [step.file, step.then else step.file].has(Parcel { plain, sent: file })
-      :compare(_, _) => not file.is_packed() and not is_plain_image(file)
+      :compare(_) => not file.is_packed() and not is_plain_image(file)
     }
   }
 
   for parcel in [step.file, step.then else step.file] {
-    if is_plain_image(parcel.sent) or soundness.is_sound(parcel.sent) { continue }
+    if is_plain_image(parcel.sent) or jobs.is_sound(parcel.sent) { continue }
     if parcel.sent.is_packed() { return :pack(parcel.plain) }
     (some(source), some(latest)) = (state.release(device.image), state.latest)
       else panic("a table or a patch is for two releases")
-    return :compare(source, latest)
+    return :compare(Pair { source, latest })
   }
 
   none
 }
 
 spec fn is_usable(parcel: Parcel) -> Bool {
-  is_plain_image(parcel.sent) or soundness.is_sound(parcel.sent) returned true
+  is_plain_image(parcel.sent) or jobs.is_sound(parcel.sent) returned true
 }
 
 type Choice = empty | current | download(Step) | needs(Job)
@@ -222,8 +203,8 @@ fn choose(state: State, device: Device, failed: [Job]) -> Choice {
     has_table = device.fields == source.fields.checksum
     is_whole = result is :download(step) and step.file == image
     match state.comparison(device.image) {
-      _ if failed.has(:compare(source, latest)) => is_whole
-      none => result == :needs(:compare(source, latest))
+      _ if failed.has(:compare(Pair { source, latest })) => is_whole
+      none => result == :needs(:compare(Pair { source, latest }))
       some(Comparison { patch: none }) => is_whole
       some(Comparison { patch: some(plain_patch) }) => match (
         as_sent(state, device, failed, plain_patch),
@@ -268,8 +249,8 @@ fn choose(state: State, device: Device, failed: [Job]) -> Choice {
   whole = Choice.download(Step { file: image, latest: image })
 
   source = state.release(device.image) else return whole
-  if failed.has(:compare(source, latest)) { return whole }
-  comparison = state.comparison(device.image) else return :needs(:compare(source, latest))
+  if failed.has(:compare(Pair { source, latest })) { return whole }
+  comparison = state.comparison(device.image) else return :needs(:compare(Pair { source, latest }))
   plain_patch = comparison.patch else return whole
   patch = as_sent(state, device, failed, plain_patch) else return :needs(:pack(plain_patch))
 
@@ -331,111 +312,4 @@ fn update_size(state: State, device: Device, failed: [Job], first: Step) -> Int 
   } else {
     first.file.sent.size
   }
-}
-
-// Returns false if the job failed, which needn't keep a device from getting its update.
-fn run_in_turn(job: Job) -> Bool {
-  match job {
-    :compare(source, latest) => compare_in_turn(source, latest)
-    :pack(file) => pack_in_turn(file)
-  }
-}
-
-// These run side by side, so that none holds up callers of another.
-pub fn run_jobs() {
-  _ = tasks.all(make_comparisons, make_packed_copies, soundness.read_files)
-}
-
-// ## Patches
-
-// The comparisons that callers are waiting for. Each is of an older release with the latest.
-pub shared port Comparisons = work_queue.Queue<(Release, Release), Bool>
-
-// Callers that need the same patch share one attempt, so a failure isn't repeated for each of them.
-fn compare_in_turn(source: Release, latest: Release) -> Bool {
-  key = [source.image, source.map, latest.image, latest.map]
-    .map(file => checksums.text(file.checksum))
-    .join(" ")
-  tasks.limit_waits(
-    max_wait_for_patch,
-    () => work_queue.call(Comparisons, (source, latest), key),
-  ) catch _ {
-    fail Refusal.busy
-  }
-}
-
-// Comparing takes many times an image's size in memory, so this makes one comparison at a time.
-fn make_comparisons() {
-  work_queue.worker(Comparisons, ((source, latest)) => {
-    tasks.isolated(() => compare(source, latest)) catch e {
-      Log.line("can't make a patch, so the whole image is offered: {e}")
-      return false
-    }
-
-    true
-  })
-}
-
-fn compare(source: Release, latest: Release) {
-  state = database.state()
-  if not state.needs_comparison(source, latest) { return }
-
-  (before, after) = (load(state, source), load(state, latest))
-  finding = cores.compute(() => make_patch(before, source, after, latest))
-    else fail error.other("the server is stopping")
-  database.change(rules.no_caller(), (draft, _) => draft.save_comparison(finding))
-}
-
-fn load(state: Frozen<State>, release: Release) -> Upload {
-  store.read_state(state, saved => saved.upload(release))
-}
-
-fn make_patch(old_upload: Upload, source: Release, new_upload: Upload, latest: Release) -> Finding {
-  // The patch is dropped exactly if it's no smaller than the image.
-  claim before Finding.new(from, to, kept) {
-    from == source
-      and to == latest
-      and last matching.make_patch returned made
-      and (kept is none) == (made.size >= latest.image.size)
-  }
-
-  (before, after) = (old_upload.build(source), new_upload.build(latest))
-  patch = matching.make_patch(before, after)
-  if patch.size >= after.image.bytes.size { return Finding(source, latest, none) }
-  Finding(source, latest, (files.describe(:patch, patch), patch))
-}
-
-// ## Packed copies
-
-// The files that callers are waiting to have packed.
-pub shared port Packings = work_queue.Queue<File, Bool>
-
-// Callers that need the same file share one attempt.
-fn pack_in_turn(file: File) -> Bool {
-  key = "{file.kind.name} {checksums.text(file.checksum)}"
-  tasks.limit_waits(max_wait_for_packing, () => work_queue.call(Packings, file, key)) catch e {
-    Log.line("can't wait for a packed {file.kind}, so it counts as plain: {e}")
-    false
-  }
-}
-
-fn make_packed_copies() {
-  work_queue.worker(Packings, file => {
-    tasks.isolated(() => pack(file)) catch e {
-      Log.line("can't make a packed {file.kind}, so it counts as plain: {e}")
-      return false
-    }
-
-    true
-  })
-}
-
-fn pack(file: File) {
-  state = database.state()
-  if not state.needs_packing(file) { return }
-
-  contents = store.read_state(state, saved => saved.public_contents(file))
-  made =
-    cores.compute(() => Packing(file, contents)) else fail error.other("the server is stopping")
-  database.change(rules.no_caller(), (draft, _) => draft.save_packing(made))
 }
