@@ -9,10 +9,11 @@ import /share/checksums { Checksum }
 import /share/files { File, Kind }
 import /share/maps { MapError }
 import /share/protocol { Refusal, Reply, Request }
-import ./offers { Device, Update }
+import ./choice { Device }
 import ./publishing
 import ./soundness
 import ./state { database, State }
+import ./updates { Update }
 
 pub const options: listener.Options = listener.Options {
   shutdown_timeout: 10s,
