@@ -2,75 +2,83 @@
 // without what can't be made or is damaged.
 import /share/files { File }
 import /share/protocol { Refusal }
-import ./choice { choose, Device, Step }
-import ./jobs { Job }
-import ./making { Pair }
-import ./state { database, is_plain_image, Parcel, State }
+import ./choice { choose, Damage, Device, Plan, Setbacks }
+import ./jobs
+import ./state { database, Parcel }
 
 // Returns none if the device is up to date. If its table was offered against an image that was
 // `left_plain`, a packed copy that has been made since mustn't lower its limit and so stop it.
-pub fn next_step(device: Device, left_plain: File?) -> Step? {
+pub fn prepare(device: Device, left_plain: File?) -> Plan? {
   // The answer is what was chosen for this device, which only does without what couldn't be made or
   // read back.
-  claim before choose(_, for_device, failed) {
-    for_device == device and every job in failed {
-      (job is :pack(file) and file == left_plain)
-        or jobs.run(job) returned false
-        or find_damage returned some(job)
-    }
+  claim before choose(_, for_device, setbacks) {
+    for_device == device
+      and setbacks.left_plain == left_plain
+      and (every job in setbacks.failed { jobs.run(job) returned false })
+      and every damage in setbacks.damaged { find_damage returned some(damage) }
   }
 
   // **No damaged file.** All that the update takes has been read back, but for the plain image.
-  claim if succeeds and result is some(step) {
-    is_usable(step.file) and (if step.then is some(patch) { is_usable(patch) })
+  claim if succeeds and result is some(plan) {
+    match plan.patching {
+      none => not plan.image.sent.is_packed() or was_read_back(plan.image)
+      some(patching) => was_read_back(patching.patch)
+        and (if patching.table is some(table) { was_read_back(table) })
+    }
   }
 
   claim if succeeds {
     last choose returned choice and match choice {
       :empty | :needs(_) => false
       :current => result is none
-      :download(step) => result == step
+      :download(plan) => result == plan
     }
   }
 
-  var failed = List<Job>()
-  if left_plain is some(image) { failed.push(:pack(image)) }
+  var setbacks = Setbacks { left_plain }
   loop {
-    state = database.state()
-    match choose(state, device, failed) {
+    // The team may publish during any wait, so each round looks at the state again.
+    match choose(database.state(), device, setbacks) {
       :empty => fail Refusal.empty
       :current => return none
-      :download(step) => failed.push(find_damage(state, device, step) else return step)
-
-      // The team may publish during this wait, so look at the state again afterward.
-      :needs(job) => if not jobs.run(job) { failed.push(job) }
+      :needs(job) => if not jobs.run(job) { setbacks.failed.push(job) }
+      :download(plan) => {
+        damage = find_damage(plan) else return plan
+        setbacks.damaged.push(damage)
+      }
     }
   }
 }
 
-// If a file that the update would take is damaged, returns the job to count as failed so that it
-// does without. A table is no use without its patch, and nothing can stand in for the plain image.
-fn find_damage(state: State, device: Device, step: Step) -> Job? {
+spec fn was_read_back(parcel: Parcel) -> Bool { jobs.is_sound(parcel.sent) returned true }
+
+// Reads back the files that the update would take, until one is damaged. The plain image isn't
+// read, since nothing could stand in for it.
+fn find_damage(plan: Plan) -> Damage? {
   // It only gives up a packed copy that didn't read back, or the patch if a plain file didn't.
-  claim if result is some(job) {
-    last jobs.is_sound(file) returned false and match job {
-      :pack(plain) =>
-        file.is_packed() and [step.file, step.then else step.file].has(Parcel { plain, sent: file })
-      :compare(_) => not file.is_packed() and not is_plain_image(file)
+  claim if result is some(damage) {
+    last jobs.is_sound(file) returned false and match damage {
+      :packed_copy(plain) => {
+        parcel = Parcel { plain, sent: file }
+        file.is_packed() and (parcel == plan.first() or parcel == plan.patching?.patch)
+      }
+      :patch_or_table(pair) => not file.is_packed()
+        and plan.patching is some(patching)
+        and patching.pair == pair
+        and (file == patching.table?.sent or file == patching.patch.sent)
     }
   }
 
-  for parcel in [step.file, step.then else step.file] {
-    if is_plain_image(parcel.sent) or jobs.is_sound(parcel.sent) { continue }
-    if parcel.sent.is_packed() { return :pack(parcel.plain) }
-    (some(source), some(latest)) = (state.release(device.image), state.latest)
-      else panic("a table or a patch is for two releases")
-    return :compare(Pair { source, latest })
+  patching = plan.patching else {
+    Parcel { plain, sent } = plan.image
+    return if sent.is_packed() and not jobs.is_sound(sent) { :packed_copy(plain) } else { none }
+  }
+
+  for needed in [patching.table, some(patching.patch)] {
+    Parcel { plain, sent } = needed else continue
+    if jobs.is_sound(sent) { continue }
+    return if sent.is_packed() { :packed_copy(plain) } else { :patch_or_table(patching.pair) }
   }
 
   none
-}
-
-spec fn is_usable(parcel: Parcel) -> Bool {
-  is_plain_image(parcel.sent) or jobs.is_sound(parcel.sent) returned true
 }

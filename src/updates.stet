@@ -2,7 +2,7 @@
 import /share/checksums { Checksum }
 import /share/files { File }
 import /share/protocol { Offer, Refusal }
-import ./choice { Device, Step }
+import ./choice { Device, Plan }
 import ./offers
 
 // One connection's update, which takes a second offer if its first was a field table.
@@ -19,50 +19,51 @@ pub fn Update.new() -> Update {
 }
 
 pub fn Update.offer_for(edit self, device: Device) -> Offer {
-  // Every download that's offered is this device's next step, and has been counted.
-  claim before offers.next_step(for_device, left_plain) {
+  // Every download that's offered was prepared for this device, and has been counted.
+  claim before offers.prepare(for_device, left_plain) {
     for_device == device and left_plain == (old self).progress_of(device)?.left_plain
   }
 
-  claim before Update.offer(_, for_device, step) {
-    for_device == device and last offers.next_step returned next and next == step
+  claim before Update.offer(_, for_device, plan) {
+    for_device == device and last offers.prepare returned prepared and prepared == plan
   }
 
   claim if succeeds {
-    (result is :current and offers.next_step returned none)
+    (result is :current and offers.prepare returned none)
       or (last Update.offer returned offer and offer == result)
   }
 
-  @offer(device, offers.next_step(device, @progress_of(device)?.left_plain) else return :current)
+  plan = offers.prepare(device, @progress_of(device)?.left_plain) else return :current
+  @offer(device, plan)
 }
 
 // The team may have published since the device was offered its table. If the rest would now take
 // the update past the whole image, it's withdrawn, as a patch is that a release has overtaken.
-fn Update.offer(edit self, device: Device, step: Step) -> Offer {
+fn Update.offer(edit self, device: Device, plan: Plan) -> Offer {
   // **Never more than the image,** counting the tables that the device has come back with, and each
   // file as it's sent. Nothing else is refused.
-  spec total = (old self).fetched(device) + step.file.sent.size
-  claim succeeds == (total <= step.latest.sent.size)
+  spec total = (old self).fetched(device) + plan.first().sent.size
+  claim succeeds == (total <= plan.image.sent.size)
   claim if succeeds {
-    result == :download(step.file.sent, step.latest.plain.checksum)
+    result == :download(plan.first().sent, plan.image.plain.checksum)
   }
 
   // Only the same device, coming back with the table that it was just offered, has fetched any.
   claim if succeeds {
     every next: Device {
-      goes_on = step.file.plain.kind is :fields
+      goes_on = plan.first().plain.kind is :fields
         and next.image == device.image
-        and next.fields == step.file.plain.checksum
+        and next.fields == plan.first().plain.checksum
       @fetched(next) == if goes_on { total } else { 0 }
     }
   }
 
   // An image is only left plain for the next offer if that's how it counted in this one.
   claim if succeeds and @progress?.left_plain is some(image) {
-    image == step.latest.plain and not step.latest.sent.is_packed()
+    image == plan.image.plain and not plan.image.sent.is_packed()
   }
 
-  Step { file, latest, .. } = step
+  (file, latest) = (plan.first(), plan.image)
   fetched = @fetched(device)
   if fetched + file.sent.size > latest.sent.size { fail Refusal.missing }
   @progress = if file.plain.kind is :fields {
