@@ -14,12 +14,11 @@ import /share/images { Image }
 import /share/maps
 import /share/patches
 import /share/samples { Sample }
-import ./firmware
 import ./matching
+import ./tests/firmware
+import ./tests/helpers { noise, sum, token, with_bit_flipped }
 
 with scenarios
-
-const token = "0123456789abcdef0123"
 
 fn with_server(scene: fn()) {
   scenarios.run(main, settings: ["--listen", "127.0.0.1:8090", "TOKENS=team:{token}"], scene)
@@ -30,8 +29,6 @@ fn send(connection: Str, request: [u8]) -> Text {
   write_bytes(connection, request, 10s).bytes().utf8_lossy().trim_end()
 }
 
-fn sum(contents: [u8]) -> Text { checksums.text(checksums.of(contents)) }
-
 const bare_map = "base 0\n"
 
 fn publish_line(image: [u8], map: [u8] = bare_map, with_token: Str = token) -> Text {
@@ -41,11 +38,6 @@ fn publish_line(image: [u8], map: [u8] = bare_map, with_token: Str = token) -> T
 fn publish(connection: Str, image: [u8], map: [u8] = bare_map) -> Text {
   reply = send(connection, publish_line(image, map))
   if reply == "READY" { send(connection, concat([image, map])) } else { reply }
-}
-
-fn noise(size: Size, seed: Int) -> List<u8> {
-  var rng = random.new(seed)
-  rng.bytes(size)
 }
 
 fn whole_offer(image: [u8]) -> Text { "DOWNLOAD image {sum(image)} {image.size} {sum(image)}" }
@@ -762,7 +754,7 @@ fn flip_bit_in(file: [u8]) {
   damaged = main_host().edit_disk(disk => {
     for _, edit contents in disk.files {
       at = contents.find_bytes(middle) else continue
-      contents[at] ^= 1
+      contents = with_bit_flipped(contents, at)
       return true
     }
 
@@ -950,7 +942,7 @@ test "wherever the disk flips a bit, devices get the latest image if that's soun
       tables = disk.files.keys().filter(name => name.ends_with(".table"))
       largest = tables.max_by(name => disk.files.get(name)?.size else 0) else panic("no table")
       edit contents = disk.files.get(largest) else panic("it's listed")
-      contents[contents.size * (2 * place + 1) / 48] ^= 1
+      contents = with_bit_flipped(contents, contents.size * (2 * place + 1) / 48)
     })
 
     sim.allow_panics(100)

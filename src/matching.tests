@@ -1,7 +1,7 @@
-import random
 import /share/addresses { FieldKind }
 import /share/patches
 import /share/samples
+import ./tests/helpers { noise, with_bit_flipped }
 
 // Each function is a name and a body, and they're laid end to end.
 fn linked(functions: [(Str, Str)]) -> Build {
@@ -147,11 +147,6 @@ test "any two builds give moves that make an exact patch" (
 }
 
 // ## Functions that share a name
-
-fn noise(size: Size, seed: Int) -> List<u8> {
-  var rng = random.new(seed)
-  rng.bytes(size)
-}
 
 // Lays these functions end to end. Each has its code, and then a jump to the start of function 200.
 fn callers(numbers: [Int], code: fn(Int) -> List<u8>, name: fn(Int) -> Text) -> Build {
@@ -309,11 +304,6 @@ test "any functions that share a name are paired by their code, and only the res
 // A sample, or just a base, followed by data that its map says nothing of.
 fn followed_by(sample: samples.Sample?, data: [u8]) -> Build {
   maps.parse(concat([sample?.image else [], data]), sample?.map else "base 0")
-}
-
-fn with_bit_flipped(take data: List<u8>, at: Size) -> List<u8> {
-  data[at] ^= 1
-  data
 }
 
 test "a bit that's flipped in the second copy of 1 MiB takes a small patch" {

@@ -2,21 +2,18 @@
 import file_details
 import gzip
 import io
-import random
 import shlex
 import tasks
 import server/scenarios { CommandResult, host, kill, set_disk_fault, start }
-import /share/checksums
 import /share/maps
 import /share/samples { Sample }
 import ./device/main as device
-import ./firmware
 import ./main as server
 import ./team/main as team
+import ./tests/firmware
+import ./tests/helpers { noise, sum, token, with_bit_flipped }
 
 with scenarios
-
-const token = "0123456789abcdef0123"
 
 fn with_programs(scene: fn()) { with_token_known(token, scene) }
 
@@ -42,8 +39,7 @@ fn release(version: Int, function_count: Int = 20) -> List<u8> {
   expect run_team("sample image map --functions {function_count} --release {version}").exit_code
     == 0
   image = host("desk").read_file_bytes("image") else panic("no image")
-  expect publish()
-    == CommandResult { exit_code: 0, stdout: "published {checksums.text(checksums.of(image))}\n" }
+  expect publish() == CommandResult { exit_code: 0, stdout: "published {sum(image)}\n" }
   image
 }
 
@@ -326,7 +322,7 @@ test "a table and a patch that were saved plain are sent packed, and the device 
   with_programs(() => {
     (a, b) = (firmware.a(), firmware.b())
     for sample in [a, b] { release_sample(sample) }
-    request = "OFFER {checksums.text(checksums.of(a.image))} {checksums.text(checksums.of(firmware.table_of(a)))}\n"
+    request = "OFFER {sum(a.image)} {sum(firmware.table_of(a))}\n"
     offer = scenarios.write_bytes("old device", request, 10s).bytes().utf8_lossy()
     ["DOWNLOAD", "patch", _, digits, _] = offer.words().list() else panic("no plain patch")
     kill()
@@ -523,8 +519,6 @@ test "whatever else fails, a device that can't read a file never writes its acti
 }
 
 // ## Going back
-
-fn sum(image: [u8]) -> Text { checksums.text(checksums.of(image)) }
 
 test "an update saves the checksums of the image that it installs and of any that it leaves" {
   with_programs(() => {
@@ -806,18 +800,16 @@ test "a device without its history, as an older program leaves it, goes back onl
   })
 }
 
-fn flip_bit(file: Str, at: Size) {
-  var contents = host("laptop").read_file_bytes("flash/{file}") else panic("no {file}")
-  contents[at] ^= 1
-  host("laptop").write_file("flash/{file}", contents)
+fn damage(file: Str) {
+  contents = host("laptop").read_file_bytes("flash/{file}") else panic("no {file}")
+  host("laptop").write_file("flash/{file}", with_bit_flipped(contents, 100))
 }
 
 fn remove(file: Str) { host("laptop").run_function(() => io.remove("flash/{file}")) }
 
 // Publishes an image that no other can be patched to.
 fn release_noise(seed: Int = 1) -> List<u8> {
-  var rng = random.new(seed)
-  image = rng.bytes(5_000)
+  image = noise(5_000, seed)
   release_sample(Sample { image, map: "base 0" })
   image
 }
@@ -833,7 +825,7 @@ test "a device that has lost its history goes back only to an image that it patc
 
     third = release(3, function_count: 8)
     if each(true, false) {
-      flip_bit("a.bin", 100)
+      damage("a.bin")
       expect downloads() == ["image"]
       expect go_back() == refused() and running() == third
     } else {
@@ -880,7 +872,7 @@ test "a history that an older program saved leads back only to an image that was
   with_programs(() => {
     (_, second) = updated_twice()
     is_damaged = each(true, false)
-    if is_damaged { flip_bit("a.bin", 100) }
+    if is_damaged { damage("a.bin") }
     third = release(3, function_count: 8)
     _ = downloads()
     host("laptop").write_file("flash/b.history", "{sum(third)} {sum(slot("a") else [])}\n")
@@ -1070,7 +1062,7 @@ test "whatever happens to a device, it goes back exactly if the bytes there were
     for number, (mishaps, run) in rounds + [([], :back)] {
       for mishap in mishaps {
         match mishap {
-          :flipped_bit => flip_bit("{active}.bin", 100)
+          :flipped_bit => damage("{active}.bin")
           :erased => host("laptop").write_file("flash/{active}.bin", List.filled(4_096, u8(0xff)))
           :replaced_by_hand => host("laptop").write_file("flash/{active}.bin", first)
           :lost_history => {

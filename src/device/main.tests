@@ -2,13 +2,13 @@
 import file_details
 import gzip
 import io
-import random
 import tasks
 import server/scenarios {
   CommandResult, close, listen_at, main_host, read_file, read_file_bytes, run_command, write_bytes,
   wait, write_file,
 }
 import /share/files
+import /src/tests/helpers { noise, sum, with_bit_flipped }
 
 with scenarios
 
@@ -40,13 +40,8 @@ fn update_from(table: Str? = none, image: Str = old_image, serve: fn()) -> Comma
 // Sends bytes to the device, and returns what it asks for next.
 fn reply(bytes: [u8]) -> Text { write_bytes("server", bytes, 1s).bytes().utf8_lossy() }
 
-fn sum(contents: [u8]) -> Text { checksums.text(checksums.of(contents)) }
-
 // This has three blocks.
-fn new_image(seed: Int = 1) -> List<u8> {
-  var rng = random.new(seed)
-  rng.bytes(2 * 16_384 + 100)
-}
+fn new_image(seed: Int = 1) -> List<u8> { noise(2 * 16_384 + 100, seed) }
 
 fn offer(image: [u8]) -> Text { "DOWNLOAD image {sum(image)} {image.size} {sum(image)}\n" }
 
@@ -63,11 +58,6 @@ fn checked(file: [u8], index: u32, bytes: [u8]) -> List<u8> {
 
 fn block(file: [u8], index: u32) -> List<u8> {
   checked(file, index, file.chunk_up_to(index, 16_384))
-}
-
-fn damaged(take bytes: List<u8>) -> List<u8> {
-  bytes[100] ^= 1
-  bytes
 }
 
 fn is_installed(image: [u8]) -> Bool {
@@ -107,10 +97,8 @@ test "a block that was damaged on the device's disk is fetched again" {
   with_device(() => {
     image = new_image()
     interrupt(image)
-    write_file(
-      "flash/download",
-      damaged(read_file_bytes("flash/download") else panic("no journal")),
-    )
+    journal = read_file_bytes("flash/download") else panic("no journal")
+    write_file("flash/download", with_bit_flipped(journal, 100))
     _ = update_from(() => {
       expect reply(offer(image)) == requests(image, [0, 2])
       _ = reply(block(image, 0) + block(image, 2))
@@ -130,7 +118,7 @@ test "blocks that are left from another download aren't used" {
 test "a block that's damaged on its way, or is in the wrong place, is asked for again" {
   with_device(() => {
     image = new_image()
-    wrong = if each(true, false) { damaged(block(image, 1)) } else { block(image, 0) }
+    wrong = each(with_bit_flipped(block(image, 1), 100), block(image, 0))
     _ = update_from(() => {
       _ = reply(offer(image))
       expect reply(block(image, 0) + wrong + block(image, 2)) == requests(image, [1])
@@ -163,7 +151,7 @@ test "the device gives up on a block that's always damaged" {
     image = new_image()[..200]
     result = update_from(() => {
       _ = reply(offer(image))
-      for _ in 0..3 { _ = reply(damaged(block(image, 0))) }
+      for _ in 0..3 { _ = reply(with_bit_flipped(block(image, 0), 100)) }
     })
 
     expect result.stderr == "error: a block arrived damaged 3 times\n" and is_unchanged()
