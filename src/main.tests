@@ -8,7 +8,6 @@ import server/scenarios {
   checkpoint, close, count_writes_containing, DiskFault, main_host, power_loss, wait, start,
   set_disk_fault, write_bytes,
 }
-import /share/checksums
 import /share/files
 import /share/images { Image }
 import /share/maps
@@ -17,57 +16,18 @@ import /share/samples { Sample }
 import ./matching
 import ./tests/firmware
 import ./tests/helpers { noise, sum, token, with_bit_flipped }
+import ./tests/server/callers {
+  ask, bare_map, Caller, fetch, fetch_block, fetch_packed, is_plain, jumps, patched, publish,
+  publish_line, publish_samples, publish_version, Run, send, unknown, whole_offer, with_server,
+}
 
 with scenarios
-
-fn with_server(scene: fn()) {
-  scenarios.run(main, settings: ["--listen", "127.0.0.1:8090", "TOKENS=team:{token}"], scene)
-}
-
-// Sends bytes on the named connection, and returns the reply without its line ending.
-fn send(connection: Str, request: [u8]) -> Text {
-  write_bytes(connection, request, 10s).bytes().utf8_lossy().trim_end()
-}
-
-const bare_map = "base 0\n"
-
-fn publish_line(image: [u8], map: [u8] = bare_map, with_token: Str = token) -> Text {
-  "PUBLISH {with_token} {sum(image)} {image.size} {sum(map)} {map.size}\n"
-}
-
-fn publish(connection: Str, image: [u8], map: [u8] = bare_map) -> Text {
-  reply = send(connection, publish_line(image, map))
-  if reply == "READY" { send(connection, concat([image, map])) } else { reply }
-}
-
-fn whole_offer(image: [u8]) -> Text { "DOWNLOAD image {sum(image)} {image.size} {sum(image)}" }
-
-fn fetch_block(connection: Str, kind: Str, file: Str, index: u32) -> List<u8> {
-  reply = write_bytes(connection, "BLOCK {kind} {file} {index}\n", 10s).bytes()
-  (header, some(block)) = reply.cut('\n') else panic("no reply")
-  check = files.block_check(checksums.parse(file) else panic("no checksum"), index, block)
-  expect header == "BLOCK {block.size} {check.hex(8)}"
-  copy block
-}
-
-// Fetches all the blocks of the download that a reply offers.
-fn fetch(connection: Str, offer: Str) -> List<u8> {
-  ["DOWNLOAD", kind, file, digits, _, ..] = offer.words().list() else panic("not an offer: {offer}")
-  size = digits.to_int() else panic("no size")
-  var contents = List<u8>()
-  for index in 0..size.ceil_div(16_384) {
-    contents.append(fetch_block(connection, kind, file, u32(index)))
-  }
-
-  expect contents.size == size and sum(contents) == file
-  contents
-}
 
 test "a caller whose image is unknown gets the whole of the latest one" {
   with_server(() => {
     image = noise(each(1, 16_384, 16_385, 40_000), 1)
     _ = publish("team", image)
-    offer = send("device", "OFFER {sum("unknown")}\n")
+    offer = send("device", "OFFER {unknown}\n")
     expect offer == whole_offer(image)
     expect fetch("device", offer) == image
     expect send("device", "OFFER {sum(image)}\n") == "CURRENT"
@@ -101,7 +61,7 @@ test "pipelined requests are answered in order, until one is refused" {
 
 test "nothing is offered or sent that wasn't published" {
   with_server(() => {
-    expect send("early", "OFFER {sum("unknown")}\n") == "ERR empty"
+    expect send("early", "OFFER {unknown}\n") == "ERR empty"
     _ = publish("team", "abc")
     expect send("past the end", "BLOCK image {sum("abc")} 1\n") == "ERR missing"
     expect send("another file", "BLOCK image {sum("abd")} 0\n") == "ERR missing"
@@ -117,7 +77,7 @@ test "whatever fails, an image is published whole or not at all, and a confirmed
     power_loss()
     start([])
 
-    served = fetch("device", send("device", "OFFER {sum("unknown")}\n"))
+    served = fetch("device", send("device", "OFFER {unknown}\n"))
     expect served == second or (served == first and not reply.starts_with("PUBLISHED"))
   })
 }
@@ -154,7 +114,7 @@ test "a stranger who keeps guessing gets nothing published, and doesn't lock the
       expect reply == "ERR denied" or (n > 0 and reply == "ERR busy")
     }
 
-    expect send("early", "OFFER {sum("unknown")}\n") == "ERR empty"
+    expect send("early", "OFFER {unknown}\n") == "ERR empty"
     expect publish("team", "first image") == "PUBLISHED {sum("first image")}"
   })
 }
@@ -170,7 +130,7 @@ test "an upload that doesn't match its checksum is refused" {
 test "a map with a mistake publishes nothing" {
   with_server(() => {
     expect publish("team", "first image", "base 0\nabs32 8\n") == "ERR map 2 outside"
-    expect send("device", "OFFER {sum("unknown")}\n") == "ERR empty"
+    expect send("device", "OFFER {unknown}\n") == "ERR empty"
   })
 }
 
@@ -224,22 +184,6 @@ test "a line that isn't a request closes the connection" {
 }
 
 // ## Patches
-
-fn publish_version(version: samples.Version, connection: Str = "team") -> Image {
-  sample = samples.make(20, version)
-  expect publish(connection, sample.image, sample.map) == "PUBLISHED {sum(sample.image)}"
-  maps.parse(sample.image, sample.map).image
-}
-
-// Asks as a device that has this image and its field table.
-fn ask(connection: Str, image: Image) -> Text {
-  send(connection, "OFFER {sum(image.bytes)} {sum(image.field_table())}\n")
-}
-
-fn patched(connection: Str, image: Image, offer: Str) -> Image? {
-  expect offer.starts_with("DOWNLOAD patch ")
-  patches.apply(image, fetch(connection, offer))
-}
 
 test "a caller with any older image gets a patch straight to the latest" {
   with_server(() => {
@@ -299,13 +243,6 @@ test "the whole image wins a tie with the patch, or with the table and the patch
       }
     }
   })
-}
-
-// A map with a one-byte field at each of these offsets.
-fn jumps(from: Size, to: Size) -> Text {
-  var map = Text(bare_map)
-  for at in from..to { map.add("rel8 {at}\n") }
-  map
 }
 
 // Publishes two images, and fetches the 1,001-byte table for the first, whose patch is tiny.
@@ -369,7 +306,7 @@ test "a patch is removed once there's a later release, and what's still needed i
     (first, second) = (publish_version(1), publish_version(2))
     patch = ask("device", first).words().get(2) else panic("no offer")
     _ = publish_version(2)
-    expect not fetch_block("device", "patch", patch, 0).is_empty()
+    expect fetch_block("device", "patch", patch, 0) is some(block) and not block.is_empty()
 
     _ = publish_version(3)
     expect send("late", "BLOCK patch {patch} 0\n") == "ERR missing"
@@ -407,6 +344,8 @@ type Fleet = List<Older> where 1 <= it.size <= 24
 
 fn numbered_image(number: Size) -> List<u8> { noise(200, 1) + noise(number, 2) }
 
+fn numbered_request(number: Size) -> Text { "OFFER {sum(numbered_image(number))}\n" }
+
 const latest_number = 7
 
 // Returns the fleet's offers, and how many attempts at a patch failed. Work takes no time in a
@@ -416,10 +355,10 @@ fn ask_together(fleet: [Older], then: DiskFault) -> (List<Text>, Int) {
   set_disk_fault(:slow(5s))
   since = checkpoint()
   (_, offers, _) = tasks.all(
-    () => wait_for_offer("someone else", 6),
+    () => send("someone else", numbered_request(6), 2m),
     () => {
       _ = tasks.sleep(1s)
-      tasks.map_index(fleet.size, i => wait_for_offer("device {i}", fleet[i]))
+      tasks.map_index(fleet.size, i => send("device {i}", numbered_request(fleet[i]), 2m))
     },
     () => {
       _ = tasks.sleep(2s)
@@ -428,11 +367,6 @@ fn ask_together(fleet: [Older], then: DiskFault) -> (List<Text>, Int) {
   )
 
   (offers, since.log_lines().count(line => line.contains("can't make a patch")))
-}
-
-fn wait_for_offer(connection: Str, number: Size) -> Text {
-  reply = write_bytes(connection, "OFFER {sum(numbered_image(number))}\n", 2m)
-  reply.bytes().utf8_lossy().trim_end()
 }
 
 test "a fleet that waits for a patch that can't be saved shares one attempt" {
@@ -480,26 +414,6 @@ test "devices that ask while the team publishes leave no stale patch behind" {
 }
 
 // ## Packed downloads
-
-const unknown = "0000000000000000000000000000000000000000000000000000000000000000"
-
-fn publish_samples(samples_in_order: [Sample]) {
-  for sample in samples_in_order {
-    expect publish("team", sample.image, sample.map) == "PUBLISHED {sum(sample.image)}"
-  }
-}
-
-// Fetches what a reply offers, which has to be `plain` packed, and returns the size that was sent.
-fn fetch_packed(connection: Str, offer: Str, kind: Str, plain: [u8], latest: [u8]) -> Size {
-  packed = fetch(connection, offer)
-  expect offer == "DOWNLOAD {kind} {sum(packed)} {packed.size} {sum(latest)} gzip {plain.size}"
-  expect gzip.decompress(packed, max_output: plain.size) == plain
-  packed.size
-}
-
-fn is_plain(offer: Str, kind: Str) -> Bool {
-  offer.starts_with("DOWNLOAD {kind} ") and offer.words().count() == 5
-}
 
 // Publishes an image that's one function with these fields, and then the same with another last
 // byte. Returns the table of both, and the second image.
@@ -601,7 +515,7 @@ test "a release withdraws a packed image, and keeps the plain one" {
     a = firmware.a()
     publish_samples([a])
     packed = send("device", "OFFER {unknown} gzip\n").words().list()[2]
-    _ = fetch_block("device", "image", packed, 0)
+    expect fetch_block("device", "image", packed, 0) is not none
     publish_samples([firmware.b()])
     expect send("device", "BLOCK image {packed} 3\n") == "ERR missing"
     expect fetch("archive", whole_offer(a.image)) == a.image
@@ -664,17 +578,13 @@ test "an update that began while its image couldn't be packed isn't stopped once
   })
 }
 
-fn wait_for_reply(connection: Str, request: Str) -> Text {
-  write_bytes(connection, request, 2m).bytes().utf8_lossy().trim_end()
-}
-
 test "a caller that has waited too long for a packed copy gets the plain file" {
   with_server(() => {
     image = "ab".repeat(500)
     _ = publish("team", image)
     set_disk_fault(:slow(25s))
     since = checkpoint()
-    expect wait_for_reply("device", "OFFER {unknown} gzip\n") == whole_offer(image)
+    expect send("device", "OFFER {unknown} gzip\n", 2m) == whole_offer(image)
     expect failed_packings(since) == 1
   })
 }
@@ -686,7 +596,7 @@ test "a fleet shares one packed copy, and others are served while it's made" {
     set_disk_fault(:slow(15s))  // There's no time for a second save.
     since = checkpoint()
     (offers, _) = tasks.all(
-      () => tasks.map_index(20, i => wait_for_reply("device {i}", "OFFER {unknown} gzip\n")),
+      () => tasks.map_index(20, i => send("device {i}", "OFFER {unknown} gzip\n", 2m)),
       () => {
         _ = tasks.sleep(1s)
         expect fetch("plain", send("plain", "OFFER {unknown}\n")) == image
@@ -779,7 +689,7 @@ test "a rollback to an image that the disk has damaged isn't confirmed" {
     for image in [first, second] { _ = publish("setup", image) }
     damage_saved(first)
     expect publish("team", first) == "ERR down"
-    expect fetch("device", send("device", "OFFER {sum("unknown")}\n")) == second
+    expect fetch("device", send("device", "OFFER {unknown}\n")) == second
   })
 }
 
@@ -809,7 +719,7 @@ test "whatever the disk has damaged, a release is confirmed exactly if all of it
     damage_saved(damaged)
 
     reply = publish("team", image, new_map)
-    offer = send("device", "OFFER {sum("unknown")}\n")
+    offer = send("device", "OFFER {unknown}\n")
     if damaged == image or damaged == new_map.bytes or damaged == table {
       expect reply == "ERR down" and offer == whole_offer(latest.0)
     } else {
@@ -835,46 +745,32 @@ fn close_releases() -> (Sample, Sample) {
 
 type Holding = nothing | image | image_and_table
 
-data Caller { has: Holding, says_gzip: Bool }
-
-// Takes the offer for these words, and returns its kind and its plain bytes, or none if refused.
-fn try_download(words: Str) -> (Text, List<u8>)? {
-  offer = send("caller", "OFFER {words}\n")
-  ["DOWNLOAD", kind, file, digits, _, ..] = offer.words().list() else return none
-  var contents = List<u8>()
-  for index in 0..(digits.to_int() else panic("no size")).ceil_div(16_384) {
-    reply = write_bytes("caller", "BLOCK {kind} {file} {index}\n", 10s).bytes()
-    if not reply.starts_with("BLOCK ") { return none }
-    contents.extend(try reply.cut('\n').1)
+fn Holding.caller(self, older: Sample, says_gzip: Bool) -> Caller {
+  match self {
+    :nothing => Caller { says_gzip }
+    :image => Caller { image: older.image, says_gzip }
+    :image_and_table => Caller { image: older.image, table: firmware.table_of(older), says_gzip }
   }
-
-  (Text(kind), if is_plain(offer, kind) { contents } else { gzip.decompress(contents, 1 << 20) })
 }
 
-// Runs one update, and returns the kinds of file that it took, or none if it was refused. It has to
-// end with exactly the `latest` image.
-fn Caller.update(self, older: Sample, latest: Sample) -> Text? {
+// Runs one update on a new connection, and returns the kinds of file that it took, or none if it
+// was refused. It has to end with exactly the `latest` image.
+fn kinds_taken(caller: Caller, older: Sample, latest: Sample) -> Text? {
   _ = send("caller", "")  // This opens the connection, if it's the first update.
   close("caller")
-  (table, word) = (firmware.table_of(older), if @says_gzip { " gzip" } else { "" })
-  with_table = "{sum(older.image)} {sum(table)}{word}"
-  var (kinds, file) = try try_download(match @has {
-    :nothing => "{unknown}{word}"
-    :image => "{sum(older.image)}{word}"
-    :image_and_table => with_table
-  })
+  Run { downloads, was_refused } = caller.update("caller")
+  table = firmware.table_of(older)
+  expect downloads.all(file => file.kind != "fields" or file.plain == table)
+  if was_refused { return none }
 
-  if kinds == "fields" {
-    expect file == table
-    (next, contents) = try try_download(with_table)
-    (kinds, file) = ("fields {next}", contents)
+  kinds = downloads.map(file => file.kind).join(" ")
+  last = downloads.last()?.plain else panic("nothing was offered")
+  if kinds == "image" {
+    expect last == latest.image
+  } else {
+    expect patches.apply_on_device(older.image, table, last)?.image == latest.image
   }
 
-  if kinds != "image" {
-    file = patches.apply_on_device(older.image, table, file)?.image else []
-  }
-
-  expect file == latest.image
   kinds
 }
 
@@ -886,8 +782,8 @@ test "a device that lacks a damaged field table gets the whole image, and one th
     sim.allow_panics(10)
 
     says_gzip = each(true, false)
-    expect Caller { has: :image, says_gzip }.update(older, latest) == "image"
-    expect Caller { has: :image_and_table, says_gzip }.update(older, latest) == "patch"
+    expect kinds_taken(Holding.image.caller(older, says_gzip), older, latest) == "image"
+    expect kinds_taken(Holding.image_and_table.caller(older, says_gzip), older, latest) == "patch"
   })
 }
 
@@ -897,12 +793,12 @@ test "a damaged patch or packed copy is logged, and the update does without it" 
     publish_samples([older, latest])
     with_table = "{sum(older.image)} {sum(firmware.table_of(older))}"
     (words, caller, kinds) = each(
-      ("{unknown} gzip", Caller { has: :nothing, says_gzip: true }, "image"),
-      ("{sum(older.image)} gzip", Caller { has: :image, says_gzip: true }, "fields patch"),
-      ("{with_table} gzip", Caller { has: :image_and_table, says_gzip: true }, "patch"),
-      ("{with_table} gzip", Caller { has: :image, says_gzip: true }, "fields patch"),
-      (with_table, Caller { has: :image_and_table, says_gzip: false }, "image"),
-      (with_table, Caller { has: :image, says_gzip: false }, "image"),
+      ("{unknown} gzip", Holding.nothing.caller(older, says_gzip: true), "image"),
+      ("{sum(older.image)} gzip", Holding.image.caller(older, says_gzip: true), "fields patch"),
+      ("{with_table} gzip", Holding.image_and_table.caller(older, says_gzip: true), "patch"),
+      ("{with_table} gzip", Holding.image.caller(older, says_gzip: true), "fields patch"),
+      (with_table, Holding.image_and_table.caller(older, says_gzip: false), "image"),
+      (with_table, Holding.image.caller(older, says_gzip: false), "image"),
     )
     offer = send("before", "OFFER {words}\n")
     expect offer.contains(" gzip ") == caller.says_gzip
@@ -911,13 +807,13 @@ test "a damaged patch or packed copy is logged, and the update does without it" 
     sim.allow_panics(10)
 
     since = checkpoint()
-    for _ in 0..2 { expect caller.update(older, latest) == kinds }
+    for _ in 0..2 { expect kinds_taken(caller, older, latest) == kinds }
     expect since.was_logged(sum(damaged))
   })
 }
 
-fn all_callers() -> List<Caller> {
-  Holding.all.flat_map(has => [true, false].map(says_gzip => Caller { has, says_gzip }))
+fn all_callers(older: Sample) -> List<Caller> {
+  Holding.all.flat_map(has => [true, false].map(says_gzip => has.caller(older, says_gzip)))
 }
 
 // When the damage comes. Before the first offers there's no patch and no packed copy.
@@ -930,10 +826,10 @@ test "wherever the disk flips a bit, devices get the latest image if that's soun
     (older, latest) = (samples.make(60, 1), samples.make(60, 19))
     publish_samples([older, latest])
     (timing, place) = (each(Timing.all), each(0..24))
-    var rng = random.new(place), callers = all_callers()
-    rng.shuffle(edit callers)
+    var rng = random.new(place), devices = all_callers(older)
+    rng.shuffle(edit devices)
     if timing is not :before_offers {
-      for caller in callers { expect caller.update(older, latest) is not none }
+      for caller in devices { expect kinds_taken(caller, older, latest) is not none }
     }
 
     settle()
@@ -949,8 +845,8 @@ test "wherever the disk flips a bit, devices get the latest image if that's soun
     if timing is not :while_running { start([]) }
 
     // Only the run that first meets the damage may fail.
-    failures = (callers + callers).count(caller => caller.update(older, latest) is none)
-    expect failures <= 1 or try_download(unknown) is none
+    failures = (devices + devices).count(caller => kinds_taken(caller, older, latest) is none)
+    expect failures <= 1 or Caller {}.update("caller").was_refused
   })
 }
 
@@ -973,7 +869,7 @@ fn seen_by_caller(versions: [Sample], maps_of: [Text], secrets: [Text]) -> List<
 
   var seen = List<List<u8>>()
   table = maps.parse(versions[0].image, versions[0].map).image.field_table()
-  for has in [sum("unknown"), sum(versions[0].image), "{sum(versions[0].image)} {sum(table)}"] {
+  for has in [Text(unknown), sum(versions[0].image), "{sum(versions[0].image)} {sum(table)}"] {
     offer = send("caller", "OFFER {has}\n")
     seen.extend([copy offer.bytes, fetch("caller", offer)])
   }
@@ -1066,15 +962,11 @@ fn expected_files(
   if total_size(needed) < whole.size { needed } else { [whole] }
 }
 
-// Takes the server's offers as a device does, and returns the files as they were sent.
-fn fetched_files(connection: Str, image: [u8], table: [u8]?, says_gzip: Bool) -> List<List<u8>> {
-  word = if says_gzip { "gzip" } else { "" }
-  offer = send(connection, "OFFER {sum(image)} {table.map(bytes => sum(bytes)) else ""} {word}\n")
-  if offer == "CURRENT" { return [] }
-  file = fetch(connection, offer)
-  if not offer.starts_with("DOWNLOAD fields ") { return [file] }
-  plain = if is_plain(offer, "fields") { copy file } else { gzip.decompress(file, 1_000) }
-  [file, fetch(connection, send(connection, "OFFER {sum(image)} {sum(plain)} {word}\n"))]
+// Runs an update that mustn't be refused, and returns its files as they were sent.
+fn fetched_files(connection: Str, caller: Caller) -> List<List<u8>> {
+  run = caller.update(connection)
+  expect not run.was_refused
+  run.downloads.map(file => file.sent)
 }
 
 test "the server agrees with a plain list of releases" (actions: Actions) {
@@ -1096,7 +988,7 @@ test "the server agrees with a plain list of releases" (actions: Actions) {
             .map(release => build_of(release.0, release.1).0)
           latest = published[published.size - 1]
           target = build_of(latest.0, latest.1).0
-          fetched = fetched_files(connection, image, table, says_gzip)
+          fetched = fetched_files(connection, Caller { image, table, says_gzip })
           expect fetched == expected_files(source, table, target, says_gzip)
           expect total_size(fetched) <= total_size(expected_files(source, table, target, false))
         }
@@ -1121,8 +1013,8 @@ test "between any two releases, saying gzip takes the model's files and no more 
     _ = publish("team", source.image.bytes, old_map)
     _ = publish("team", latest.image.bytes, new_map)
     for table in [none, some(source.image.field_table())] {
-      packed = fetched_files("new", source.image.bytes, table, true)
-      plain = fetched_files("old", source.image.bytes, table, false)
+      packed = fetched_files("new", Caller { image: source.image.bytes, table, says_gzip: true })
+      plain = fetched_files("old", Caller { image: source.image.bytes, table })
       expect packed == expected_files(source, table, latest, true)
       expect plain == expected_files(source, table, latest, false)
       expect total_size(packed) <= total_size(plain)
