@@ -34,14 +34,24 @@ fn publish(with_token: Str = token) -> CommandResult {
   run_team("TOKEN={shlex.join([with_token])} publish image map --server server:8090")
 }
 
-// Publishes a version of the sample, and returns its image.
-fn release(version: Int, function_count: Int = 20) -> List<u8> {
+const few_functions = 8
+
+// Has the team make up a version of the sample, in its files `image` and `map`.
+fn write_sample(version: Int, function_count: Int) {
   expect run_team("sample image map --functions {function_count} --release {version}").exit_code
     == 0
+}
+
+// Publishes a version of the sample, and returns its image.
+fn release(version: Int, function_count: Int = 20) -> List<u8> {
+  write_sample(version, function_count)
   image = host("desk").read_file_bytes("image") else panic("no image")
   expect publish() == CommandResult { exit_code: 0, stdout: "published {sum(image)}\n" }
   image
 }
+
+// This is quicker, for tests that run many times.
+fn small_release(version: Int) -> List<u8> { release(version, few_functions) }
 
 test "the team makes up firmware and publishes it" {
   with_programs(() => { expect release(1) != release(2) })
@@ -71,7 +81,7 @@ fn bad_token(problem: Str) -> CommandResult {
 
 test "the team is told what's wrong with a token that can't be sent, even with no server" {
   with_programs(() => {
-    _ = run_team("sample image map --functions 8")
+    write_sample(1, few_functions)
     kill()
     expect publish("correct horse battery staple") == bad_token("white space")
     expect publish("x".repeat(801)) == bad_token("over 800 bytes")
@@ -80,7 +90,7 @@ test "the team is told what's wrong with a token that can't be sent, even with n
 
 test "the team is told if TOKEN is unset or empty" {
   with_programs(() => {
-    _ = run_team("sample image map --functions 8")
+    write_sample(1, few_functions)
     expect run_team("{each("", "TOKEN= ")}publish image map --server server:8090")
       == CommandResult { exit_code: 2, stderr: "error: TOKEN: it isn't set\n" }
   })
@@ -88,14 +98,14 @@ test "the team is told if TOKEN is unset or empty" {
 
 test "a token of 800 letters publishes" {
   with_token_known("x".repeat(800), () => {
-    _ = run_team("sample image map --functions 8")
+    write_sample(1, few_functions)
     expect publish("x".repeat(800)).exit_code == 0
   })
 }
 
 test "any token is either understood by the server, or refused with the reason" (ending: Text) {
   with_programs(() => {
-    _ = run_team("sample image map --functions 8")
+    write_sample(1, few_functions)
 
     // No variable can hold a NUL.
     guess = each("x", "x".repeat(799), "é".repeat(400), "x".repeat(900))
@@ -200,7 +210,7 @@ const flash_files: List<Text> = [
 
 test "whichever two of a device's files are linked, an update leaves the active slot alone" {
   with_programs(() => {
-    (first, second) = (release(1, function_count: 8), release(2, function_count: 8))
+    (first, second) = (small_release(1), small_release(2))
     (link, target, is_hard) = (each(flash_files), each(flash_files), each(true, false))
     if link == target or [link, target].sorted() == ["a.bin", "active"] { return }
 
@@ -276,9 +286,9 @@ test "an update that the team overtakes takes no more than the image that it's f
 // step.
 test "whatever fails, the device has its old image or the new one, and a retry finishes the job" {
   with_programs(() => {
-    first = release(1, function_count: 8)
+    first = small_release(1)
     host("laptop").write_file("flash/a.bin", first)
-    second = release(2, function_count: 8)
+    second = small_release(2)
     result = simulate(() => update())
     host("laptop").power_loss()
 
@@ -291,8 +301,8 @@ test "whatever fails, the device has its old image or the new one, and a retry f
 
 test "a device that says it's up to date still is after a power cut, whichever sync had failed" {
   with_programs(() => {
-    host("laptop").write_file("flash/a.bin", release(1, function_count: 8))
-    second = release(2, function_count: 8)
+    host("laptop").write_file("flash/a.bin", small_release(1))
+    second = small_release(2)
     host("laptop").set_disk_fault(:error_after(each(0..22)))
     _ = update()
     host("laptop").set_disk_fault(:ok)
@@ -373,12 +383,12 @@ test "a blank device gets the plain image if the server has no room for a packed
 
 // Publishes two releases, and leaves the laptop running the older from slot a, with its table.
 fn two_releases() -> (List<u8>, List<u8>) {
-  first = release(1, function_count: 8)
+  first = small_release(1)
   map = host("desk").read_file_bytes("map") else panic("no map")
   host("laptop").write_file("flash/a.bin", first)
   host("laptop").write_file("flash/a.fields", maps.parse(first, map).image.field_table())
   host("laptop").write_file("flash/active", "a\n")
-  (first, release(2, function_count: 8))
+  (first, small_release(2))
 }
 
 // The device reads `active`, its image and its table, and then reads back the spare slot.
@@ -402,7 +412,7 @@ test "a device with a folder in its image's place gets the whole image" {
   with_programs(() => {
     (_, second) = two_releases()
     laptop = host("laptop")
-    laptop.run_function(() => io.remove("flash/a.bin"))
+    remove("a.bin")
     laptop.write_file("flash/a.bin/inside", "kept")
 
     result = update()
@@ -547,9 +557,9 @@ fn refused() -> CommandResult {
 
 // Takes the blank laptop through two releases. It then runs the second from slot a.
 fn updated_twice() -> (List<u8>, List<u8>) {
-  first = release(1, function_count: 8)
+  first = small_release(1)
   _ = downloads()
-  second = release(2, function_count: 8)
+  second = small_release(2)
   _ = downloads()
   (first, second)
 }
@@ -583,7 +593,7 @@ test "after going back, a device is patched to the latest, even if that's the im
   with_programs(() => {
     (first, second) = updated_twice()
     _ = go_back()
-    latest = if each(true, false) { release(3, function_count: 8) } else { second }
+    latest = if each(true, false) { small_release(3) } else { second }
     expect downloads() == ["patch"] and running() == latest and slot("a") == latest
     expect go_back() == switched("b", first)
   })
@@ -710,11 +720,7 @@ test "a device doesn't go back to an image that's damaged, gone or can't be read
       laptop.write_file("flash/b.bin", each(first[1..], first[..0], second[..]))
       expect go_back() == refused()
     } else {
-      if each(true, false) {
-        obstruct("b.bin", each(Obstacle.all))
-      } else {
-        laptop.run_function(() => io.remove("flash/b.bin"))
-      }
+      if each(true, false) { obstruct("b.bin", each(Obstacle.all)) } else { remove("b.bin") }
 
       result = go_back()
       expect result.exit_code == 1 and result.stdout == "" and names(result, "b.bin")
@@ -767,7 +773,7 @@ test "a device goes back to a damaged image once that has been put right" {
 test "a device goes back to an image that it couldn't read when it left it" {
   with_programs(() => {
     (_, second) = updated_twice()
-    _ = release(3, function_count: 8)
+    _ = small_release(3)
     expect kinds_downloaded(update_with_failing_read(2)) == ["image"]
     expect go_back() == switched("a", second)
   })
@@ -779,24 +785,6 @@ test "a device goes back to a published image that was put in its active slot by
     host("laptop").write_file("flash/a.bin", first)
     expect downloads() == ["fields", "patch"]
     expect go_back() == switched("a", first)
-  })
-}
-
-test "a device without its history, as an older program leaves it, goes back only after an update" {
-  with_programs(() => {
-    (_, second) = updated_twice()
-    if each(true, false) {
-      host("laptop").write_file("flash/a.history", "damaged")
-    } else {
-      for name in ["a", "b"] {
-        host("laptop").run_function(() => io.remove("flash/{name}.history"))
-      }
-    }
-
-    expect go_back() == refused() and running() == second
-    third = release(3, function_count: 8)
-    expect downloads() == ["patch"] and running() == third
-    expect go_back() == switched("a", second)
   })
 }
 
@@ -814,22 +802,26 @@ fn release_noise(seed: Int = 1) -> List<u8> {
   image
 }
 
-test "a device that has lost its history goes back only to an image that it patched" {
+// A program without --back never kept one.
+test "a device without its history goes back only after an update, to an image that it patched" {
   with_programs(() => {
     (_, second) = updated_twice()
-    match each("removed", "cut short", "never kept") {
+    match each("removed", "garbled", "cut short", "never kept") {
       "removed" => remove("a.history")
+      "garbled" => host("laptop").write_file("flash/a.history", "damaged")
       "cut short" => host("laptop").write_file("flash/a.history", sum(second)[..30])
       else => for file in ["a.history", "b.history"] { remove(file) }
     }
 
-    third = release(3, function_count: 8)
+    expect go_back() == refused() and running() == second
+    third = small_release(3)
     if each(true, false) {
       damage("a.bin")
       expect downloads() == ["image"]
       expect go_back() == refused() and running() == third
     } else {
-      expect downloads() == ["patch"] and go_back() == switched("a", second)
+      expect downloads() == ["patch"] and running() == third
+      expect go_back() == switched("a", second)
     }
   })
 }
@@ -847,7 +839,7 @@ test "a device doesn't go back to a factory image that was erased or cut short" 
 test "after a whole image, a device goes back only to a sound image that it had switched to" {
   with_programs(() => {
     (first, second) = updated_twice()
-    third = release(3, function_count: 8)
+    third = small_release(3)
     origin = each("update", "factory", "hand")
     if origin == "factory" {
       for file in flash_files { remove(file) }
@@ -873,7 +865,7 @@ test "a history that an older program saved leads back only to an image that was
     (_, second) = updated_twice()
     is_damaged = each(true, false)
     if is_damaged { damage("a.bin") }
-    third = release(3, function_count: 8)
+    third = small_release(3)
     _ = downloads()
     host("laptop").write_file("flash/b.history", "{sum(third)} {sum(slot("a") else [])}\n")
     if is_damaged {
@@ -889,7 +881,7 @@ test "wherever an update stops, going back gives the image that ran before it or
   set_time_limit(120s)
   with_programs(() => {
     (first, second) = updated_twice()
-    third = release(3, function_count: 8)
+    third = small_release(3)
     _ = simulate(() => update())
     host("laptop").power_loss()
     host("laptop").start()
@@ -926,7 +918,7 @@ test "going back keeps the blocks of an unfinished download" {
 test "going back waits for an update, and then undoes it" {
   with_programs(() => {
     (_, second) = updated_twice()
-    third = release(3, function_count: 8)
+    third = small_release(3)
     host("laptop").set_disk_fault(:slow(1s))
     (updated, result) = tasks.all(
       () => update(),
@@ -956,7 +948,7 @@ test "two runs that go back at once take turns" {
 test "a run that has switched succeeds though it can't print, and says what it couldn't" {
   with_programs(() => {
     (first, _) = updated_twice()
-    third = release(3, function_count: 8)
+    third = small_release(3)
     (arguments, image) = each(("--back", first), ("--server server:8090", third))
     run = host("laptop").start_command("flash {arguments}", "device", has_piped_output: true)
     run.close_output()
@@ -968,7 +960,7 @@ test "a run that has switched succeeds though it can't print, and says what it c
 test "an update that has switched succeeds though it can't clear away a download" {
   with_programs(() => {
     _ = updated_twice()
-    third = release(3, function_count: 8)
+    third = small_release(3)
     host("laptop").write_file("flash/download.fields/inside", "kept")
     result = update()
     expect result.exit_code == 0 and result.stdout.ends_with(switched("b", third).stdout)
@@ -1018,13 +1010,13 @@ test "a device that's updated and goes back agrees with a list of the images tha
   steps: Steps,
 ) {
   with_programs(() => {
-    var latest = release(1, function_count: 8), ran = List<List<u8>>()
+    var latest = small_release(1), ran = List<List<u8>>()
     host("laptop").run_function(() => io.make_folders("flash"))
     for step in steps {
       match step {
-        :publish_first => latest = release(1, function_count: 8)
-        :publish_second => latest = release(2, function_count: 8)
-        :publish_third => latest = release(3, function_count: 8)
+        :publish_first => latest = small_release(1)
+        :publish_second => latest = small_release(2)
+        :publish_third => latest = small_release(3)
         :update => {
           _ = downloads()
           if ran.last() != latest { ran.push(latest) }
@@ -1054,7 +1046,7 @@ test "whatever happens to a device, it goes back exactly if the bytes there were
   rounds: Rounds,
 ) {
   with_programs(() => {
-    first = release(1, function_count: 8)
+    first = small_release(1)
     host("laptop").write_file("flash/a.bin", first)
 
     // These are the bytes that were checked for each slot, as far as the device can still know.
@@ -1085,7 +1077,7 @@ test "whatever happens to a device, it goes back exactly if the bytes there were
         latest = if run is :update_to_noise {
           release_noise(seed: number)
         } else {
-          release(number + 2, function_count: 8)
+          small_release(number + 2)
         }
 
         there = if downloads().has("patch") { before } else { here }
