@@ -4,6 +4,7 @@ trap 'kill "$pid" 2> /dev/null || true' EXIT
 
 export TOKEN=0123456789abcdef0123
 server="127.0.0.1:$PORT"
+mib=$((1 << 20))
 
 fail() { echo "$1"; exit 1; }
 
@@ -21,6 +22,19 @@ stop_server() {
   kill "$pid"
   wait "$pid" || fail "the server didn't exit cleanly on SIGTERM"
 }
+
+# Writes v1.bin and v1.map, and so on up to v3.
+make_samples() {
+  for n in 1 2 3; do "$BIN/team" sample "v$n.bin" "v$n.map" --release "$n"; done
+}
+
+# Writes a map for $1.bin that lists nothing.
+bare() { echo "base 0" > "$1.map"; }
+
+# Sets byte $2 of the file $1 to $3.
+put_byte() { printf "\\$(printf %o "$3")" | dd of="$1" bs=1 seek="$2" conv=notrunc status=none; }
+
+flip_bit() { put_byte "$1" "$2" $(($(od -An -tu1 -j "$2" -N 1 "$1") ^ 1)); }
 
 publish() { "$BIN/team" publish "$1.bin" "$1.map" --server "$server"; }
 

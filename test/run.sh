@@ -2,7 +2,7 @@
 # Runs the built server, the team's tool and many devices over real sockets.
 source "$(dirname "$0")/helpers.bash"
 
-for n in 1 2 3; do "$BIN/team" sample "v$n.bin" "v$n.map" --release "$n"; done
+make_samples
 
 start_server
 publish v1
