@@ -85,27 +85,7 @@ fn update(flash: Flash, edit server: Client) {
 
   image = flash.active_image()
   checksum = checksums.of(image)
-  stored = flash.field_table()
-  is_table_unreadable = stored is :unreadable
-  var table = stored.contents()
-  var offer = ask(edit server, checksum, table)
-  if offer is :download(file, _) and file.kind is :fields {
-    if is_table_unreadable {
-      // Its file may be no easier to write, and a new one would keep its permissions.
-      table = fetch(flash, edit server, file, :stand_in)
-    } else {
-      fields = fetch(flash, edit server, file)
-      flash.save_field_table(flash.active, fields)
-      flash.discard_journal(:usual)
-      table = fields
-    }
-
-    offer = ask(edit server, checksum, table)
-    if offer is :download(next, _) and next.kind is not :patch {
-      fail error.other("the update changed after its field table, so try again")
-    }
-  }
-
+  (offer, table) = ask_with_table(flash, edit server, checksum)
   :download(file, latest) = offer else return Console.print("up to date")
   match file.kind {
     :image => flash.install(fetch(flash, edit server, file), none, latest, patched: none)
@@ -117,11 +97,45 @@ fn update(flash: Flash, edit server: Client) {
     :fields | :map => fail client.unexpected_reply()
   }
 
+  clear_downloads(flash)
+  report_switch(flash, latest)
+}
+
+// Returns the server's offer, and the field table that it's for. If the server offers a table
+// first, this fetches that and asks again.
+fn ask_with_table(flash: Flash, edit server: Client, image: Checksum) -> (Offer, List<u8>?) {
+  stored = flash.field_table()
+  is_unreadable = stored is :unreadable
+  var table = stored.contents()
+  var offer = ask(edit server, image, table)
+  if offer is :download(file, _) and file.kind is :fields {
+    table = fetch_table(flash, edit server, file, is_unreadable)
+    offer = ask(edit server, image, table)
+    if offer is :download(next, _) and next.kind is not :patch {
+      fail error.other("the update changed after its field table, so try again")
+    }
+  }
+
+  (offer, table)
+}
+
+// Fetches the active image's field table, and keeps it in case the run is cut off during the patch.
+// If the table's own file `is_unreadable`, it may be no easier to write, and a new one would keep
+// its permissions. So the table then stays in a journal that the patch doesn't use.
+fn fetch_table(flash: Flash, edit server: Client, file: File, is_unreadable: Bool) -> List<u8> {
+  if is_unreadable { return fetch(flash, edit server, file, :stand_in) }
+
+  table = fetch(flash, edit server, file)
+  flash.save_field_table(flash.active, table)
+  flash.discard_journal(:usual)
+  table
+}
+
+// The device has switched by now, so a journal that's left doesn't fail the update.
+fn clear_downloads(flash: Flash) {
   for journal in Journal.all {
     flash.discard_journal(journal) catch e { Log.line("couldn't clear away a download: {e}") }
   }
-
-  report_switch(flash, latest)
 }
 
 fn go_back(path: Path) {
