@@ -11,12 +11,13 @@ import /share/packing
 import /share/patches
 import /share/protocol { Offer }
 import ./download { Download }
-import ./slots { Flash, Journal }
+import ./slots { Flash, Journal, NewImage }
 
 // Nothing writes an image but Flash.install, or switches slots but that and Flash.go_back. Their
 // claims say when they may.
 claim never uses slots.Flash.write_image except [slots.Flash.install]
-claim never uses slots.Flash.activate except [slots.Flash.install, slots.Flash.go_back]
+claim never uses slots.Flash.switch except [slots.Flash.install, slots.Flash.go_back]
+claim never uses slots.Flash.activate except [slots.Flash.switch]
 
 claim never uses files except [
   files.read,
@@ -48,7 +49,7 @@ fn update(flash: Flash, edit server: Client) {
   }
 
   // The slot is checked against what the server last promised.
-  claim before slots.Flash.install(_, _, _, expected, _) {
+  claim before slots.Flash.install(_, _, expected) {
     last ask returned offer and offer is :download(_, latest) and latest == expected
   }
 
@@ -60,9 +61,9 @@ fn update(flash: Flash, edit server: Client) {
       and (told_table else []) == old_table
   }
 
-  claim before slots.Flash.install(_, new_image, new_table, _, _) {
+  claim before slots.Flash.install(_, new, _) {
     if last patches.apply_on_device returned some(made) {
-      new_image == made.image and new_table == made.field_table
+      new is :patched(built, _) and built == made
     }
   }
 
@@ -87,16 +88,17 @@ fn update(flash: Flash, edit server: Client) {
   checksum = checksums.of(image)
   (offer, table) = ask_with_table(flash, edit server, checksum)
   :download(file, latest) = offer else return Console.print("up to date")
-  match file.kind {
-    :image => flash.install(fetch(flash, edit server, file), none, latest, patched: none)
+  new: NewImage = match file.kind {
+    :image => :whole(fetch(flash, edit server, file))
     :patch => {
       built = patches.apply_on_device(image, table else [], fetch(flash, edit server, file))
         else fail error.other("the patch doesn't apply")
-      flash.install(built.image, built.field_table, latest, patched: checksum)
+      :patched(built, from: checksum)
     }
     :fields | :map => fail client.unexpected_reply()
   }
 
+  flash.install(new, latest)
   clear_downloads(flash)
   report_switch(flash, latest)
 }

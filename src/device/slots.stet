@@ -1,16 +1,20 @@
 // A device's flash, as a folder. a.bin and b.bin are its slots, and `active` names the one that it
 // starts from. Beside each slot is the image's field table, which is only a cache: the server sends
 // it again if it's missing, wrong or can't be read. There's also the slot's History.
+part history
+
 import error
 import file_details
 import io
 import sha256
 import /share/checksums { Checksum }
-import ./history { History }
+import /share/patches { Firmware }
 
 pub type Slot = a | b
 
 pub fn Slot.other(self) -> Slot {
+  claim result != self
+
   if self is :a { :b } else { :a }
 }
 
@@ -81,78 +85,64 @@ pub fn Flash.save_field_table(self, slot: Slot, table: [u8]) {
   @folder.save("{slot.name}.fields", table)
 }
 
-// Only the active slot's history says where to go back to. The other's may be for a switch that
-// never happened.
-fn Flash.history(self, slot: Slot) -> History? {
-  history.parse(try @look_for("{slot.name}.history").contents())
-}
+// What an update has fetched or built. `from` is the checksum of the image that it patched.
+pub type NewImage = whole(List<u8>) | patched(Firmware, from: Checksum)
 
-fn Flash.save_history(self, slot: Slot, saved: History) {
-  @folder.save("{slot.name}.history", saved.text())
-}
-
-// Builds the image in the spare slot, and switches to that slot if it reads back as `expected`.
-// `patched` is the checksum of the active image, if the new one was patched from it.
-pub fn Flash.install(self, image: [u8], table: [u8]?, expected: Checksum, patched: Checksum?) {
+// Writes the image to the spare slot, and switches to that slot if it reads back as `expected`.
+pub fn Flash.install(self, new: NewImage, expected: Checksum) {
   // **A good image to start from.** The active slot isn't written, and the spare one only takes
   // over once it has been found to hold the expected image.
   claim before Flash.write_image(_, slot, _) { slot != @active and not Flash.holds called }
-  claim before Flash.activate(_, chosen) {
-    if chosen != @active { Flash.holds(slot: chosen, checksum: expected) returned true }
+  claim before Flash.switch(_, to) {
+    to != @active and Flash.holds(slot: to, checksum: expected) returned true
   }
 
   // Its field table is saved before the switch.
-  claim before Flash.activate(_, chosen) {
-    if chosen != @active and table is some(wanted) {
-      Flash.save_field_table(slot: chosen, table: wanted) returned _
+  claim before Flash.switch(_, to) {
+    if new is :patched(built, _) {
+      Flash.save_field_table(slot: to, table: built.field_table) returned _
     }
   }
 
   // So is its history, which names the image that was checked.
-  claim before Flash.activate(_, chosen) {
-    if chosen != @active {
-      any Flash.save_history(_, slot, saved) returned _ {
-        slot == chosen and saved.current == expected
-      }
-    }
+  claim before Flash.switch(_, to) {
+    any Flash.save_history(_, slot, saved) returned _ { slot == to and saved.current == expected }
   }
 
   // It succeeds exactly if it has switched.
   claim succeeds == (Flash.switch returned _)
 
   spare = @active.other()
-  @write_image(spare, image)
-  if not @holds(spare, expected) { fail error.other("the new image has the wrong checksum") }
-  if table is some(fields) { @save_field_table(spare, fields) }
+  match new {
+    :whole(image) => @write_image(spare, image)
+    :patched(built, _) => @write_image(spare, built.image)
+  }
 
-  // Without a patch, nothing shows that what's now in the active slot is sound.
-  previous = patched else @history(@active)?.current
-  @save_history(spare, History { current: expected, previous })
-  @switch()
+  if not @holds(spare, expected) { fail error.other("the new image has the wrong checksum") }
+  if new is :patched(built, _) { @save_field_table(spare, built.field_table) }
+  @save_history(spare, History { current: expected, previous: @checked_image(new) })
+  @switch(spare)
 }
 
 // Switches to the spare slot if it still has the image that the device ran before, and returns
 // that image's checksum.
 pub fn Flash.go_back(self) -> Checksum {
   // **A good image to start from.** The spare slot only takes over once it has been found to hold
-  // the image that the history says was left, and its own history leads back again. If that image
-  // isn't marked as checked, the spare slot's history has to show that it was switched to.
-  claim before Flash.activate(_, chosen) {
-    if chosen != @active {
-      any Flash.history(_, running) returned some(found) {
+  // the image that the history says was left, and its own history leads back again. If the first
+  // program with --back said so, the spare slot's history has to show that it was switched to.
+  claim before Flash.switch(_, to) {
+    to != @active
+      and any Flash.history(_, running) returned some(found) {
         running == @active
           and found.previous is some(left)
-          and (found.is_checked
-            or any Flash.history(_, slot) returned some(own) {
-              slot == chosen and own.current == left
-            })
-          and Flash.holds(slot: chosen, checksum: left) returned true
-          and Flash.save_history(slot: chosen, saved: History {
+          and (found.saved_by is :later
+            or any Flash.history(_, slot) returned some(own) { slot == to and own.current == left })
+          and Flash.holds(slot: to, checksum: left) returned true
+          and Flash.save_history(slot: to, saved: History {
             current: left,
             previous: found.current,
           }) returned _
       }
-    }
   }
 
   // It succeeds exactly if it has switched, and to the image whose checksum it returns.
@@ -164,14 +154,11 @@ pub fn Flash.go_back(self) -> Checksum {
   }
 
   spare = @active.other()
-  History { current, previous: some(previous), is_checked } =
-    @history(@active) else fail no_checked_image()
-  if not is_checked and @history(spare)?.current != previous { fail no_checked_image() }
-  if not @holds(spare, previous) { fail no_checked_image() }
-
-  @save_history(spare, History { current: previous, previous: current })
-  @switch()
-  previous
+  history = @way_back() else fail no_checked_image()
+  if not @holds(spare, history.current) { fail no_checked_image() }
+  @save_history(spare, history)
+  @switch(spare)
+  history.current
 }
 
 // The device can't tell a slot that has changed from one that never held a checked image.
@@ -179,12 +166,19 @@ fn no_checked_image() -> error.Error {
   error.other("can't go back, since the device has no checked image to go back to")
 }
 
-// Makes the spare slot active. If this fails, the device is still on its slot or says otherwise.
-fn Flash.switch(self) {
-  claim succeeds == (Flash.activate(slot: @active.other()) returned _)
+// Makes a slot active. If this fails, the device is still on its slot or says otherwise.
+fn Flash.switch(self, to: Slot) {
+  proved require to != @active
+
+  // It only activates another slot than `to` in order to undo a switch that has failed.
+  claim before Flash.activate(_, chosen) {
+    chosen == to or (chosen == @active and Flash.activate(slot: to) failed _)
+  }
+
+  claim succeeds == (Flash.activate(slot: to) returned _)
   claim if fails { Flash.undo_switch called }
 
-  @activate(@active.other()) catch e {
+  @activate(to) catch e {
     // It may have failed after it replaced the file.
     @undo_switch() catch _ { fail error.other("{e}, so either slot may be active") }
     fail e
