@@ -1,5 +1,5 @@
-// Works out the movement table, which says where each part of the old image is in the new one. A
-// poor match only makes a patch larger.
+// Makes the patch between two builds. Most of that is finding the moves, which say where each part
+// of the old image is in the new one. A poor match only makes a patch larger.
 import /share/addresses
 import /share/images { Image }
 import /share/maps { Build, Function, Name }
@@ -26,6 +26,9 @@ pub fn make_patch(before: Build, after: Build) -> List<u8> {
   patch = patches.make(before.image, after.image, moves)
   proof patches.is_exact_on_device(before, after, moves)
   if old_bytes.size != new_bytes.size or moves == unmoved { return patch }
+
+  // A second patch takes time to make, so it's only tried if it's likely to be smaller. In place, a
+  // changed byte takes one byte in a run and about three by itself, so this guesses two.
   if 2 * count_changes(old_bytes, new_bytes) >= patch.size { return patch }
 
   in_place = patches.make(before.image, after.image, unmoved)
@@ -51,8 +54,11 @@ fn find_moves(before: Build, after: Build) -> List<Move> {
   matcher.moves.sort_by_int(move => move.to)
   matcher.pair_functions(before.functions, after.functions, :body)
   matcher.grow_moves()
-  matcher.search(:first)
-  matcher.search(:later)
+
+  // A run that occurs many times, such as padding, matches in many places. So its later copies wait
+  // until every first copy has been looked for, which finds the data that lies among them.
+  matcher.find_first_copies()
+  matcher.find_later_copies()
   matcher.joined_moves()
 }
 
@@ -192,52 +198,84 @@ fn Windows.slot(self, bytes: [u8], at: Int) -> Int {
 
 fn Side.has_free_window(self, at: Int) -> Bool { not @is_matched[at..at + window].has(true) }
 
-// A run that occurs many times, such as padding, matches in many places. So its later copies wait
-// until every first copy has been looked for, which finds the data that lies among them.
-type Copies = first | later
+// A search of the new image between two moves. It has got as far as `to`, and `previous` is the
+// last move before that.
+data Gap { left: Move, right: Move, previous: Move, to: Int }
 
-// Later copies are only worth finding if they're long. This shares no factor with `stride`, so it
-// still meets a window of every run of 72 bytes.
-const later_step = 7
+fn Gap.between(left: Move, right: Move) -> Gap {
+  Gap { left, right, previous: left, to: left.to + left.size }
+}
 
-// Searches each gap that the moves leave in the new image.
-fn Matcher.search(edit self, copies: Copies) {
-  var windows = Windows.of(@before)
+fn Gap.has_window(self) -> Bool { @to + window <= @right.to }
+
+// The moves that data in the gap is likely to have gone along with. Their order settles ties.
+fn Gap.neighbors(self) -> [Move; 3] { [@right, @left, @previous] }
+
+// Returns the moves in the new image's order, after an empty one at its start and before one at its
+// end. So each gap lies between two of them.
+fn Matcher.gap_bounds(self) -> List<Move> {
   start = Move { from: 0, to: 0, size: 0 }
   end = Move { from: @before.bytes.size, to: @after.bytes.size, size: 0 }
-  known = [start] + @moves.sorted_by(move => move.to) + [end]
-  for index in 1..known.size {
-    (left, right) = (known[index - 1], known[index])
-    var neighbors = [right, left, left], to: Int = left.to + left.size
-    while to + window <= right.to {
-      found = match copies {
-        :first => @first_copy(edit windows, to)
-        :later => @later_copy(edit windows, neighbors, to)
-      }
+  [start] + @moves.sorted_by(move => move.to) + [end]
+}
 
-      if found is some(run) {
-        move = @run_or_in_place(run, neighbors, to)
-        @add(move)
-        neighbors[2] = move
-        to = move.to + move.size
+fn Matcher.find_first_copies(edit self) {
+  var windows = Windows.of(@before)
+  bounds = @gap_bounds()
+  for index in 1..bounds.size {
+    var gap = Gap.between(bounds[index - 1], bounds[index])
+    while gap.has_window() {
+      if @first_copy(edit windows, gap.to) is some(run) {
+        @fill(edit gap, run)
       } else {
-        to += if copies is :first { 1 } else { later_step }
+        gap.to += 1
       }
     }
   }
 }
 
+// Later copies are only worth finding if they're long. This shares no factor with `stride`, so it
+// still meets a window of every run of 72 bytes.
+const later_step = 7
+
+fn Matcher.find_later_copies(edit self) {
+  var windows = Windows.of(@before)
+  bounds = @gap_bounds()
+  for index in 1..bounds.size {
+    var gap = Gap.between(bounds[index - 1], bounds[index])
+    while gap.has_window() {
+      if @later_copy(edit windows, gap) is some(run) {
+        @fill(edit gap, run)
+      } else {
+        gap.to += later_step
+      }
+    }
+  }
+}
+
+// Adds a move for the run that was found, or for a better copy of it, and goes on after that.
+fn Matcher.fill(edit self, edit gap: Gap, run: Move) {
+  move = @run_or_in_place(run, gap)
+  @add(move)
+  gap.previous = move
+  gap.to = move.to + move.size
+}
+
 fn Matcher.first_copy(self, edit windows: Windows, to: Int) -> Move? {
   slot = windows.slot(@after.bytes, to)
   run = try @run_at(Int(try windows.starts[slot]), to)
+
+  // This copy stays free if `fill` takes another in its place. Wherever the same bytes turn up next
+  // is still a later copy, and has to wait for the second pass.
   windows.starts[slot] = none
   run
 }
 
 // Erased flash is left alone, since that's what is predicted where nothing has moved.
-fn Matcher.later_copy(self, edit windows: Windows, neighbors: [Move], to: Int) -> Move? {
+fn Matcher.later_copy(self, edit windows: Windows, gap: Gap) -> Move? {
+  to = gap.to
   if @after.bytes[to] == prediction.erased_flash { return none }
-  for neighbor in neighbors {
+  for neighbor in gap.neighbors() {
     if @run_beside(neighbor, to) is some(run) { return run }
   }
 
@@ -252,10 +290,10 @@ fn Matcher.later_copy(self, edit windows: Windows, neighbors: [Move], to: Int) -
 // Data that was edited in place has gone as far as its neighbors, and matches again just after the
 // edit. That copy is taken over the `run` that was found, if it goes on for as long. A second edit
 // may be all that makes the other copy look better, so it may pass one of those too.
-fn Matcher.run_or_in_place(self, run: Move, neighbors: [Move], to: Int) -> Move {
+fn Matcher.run_or_in_place(self, run: Move, gap: Gap) -> Move {
   var best = run, best_end = run.to + run.size
-  for neighbor in neighbors {
-    in_place = @run_after_edit(neighbor, to) else continue
+  for neighbor in gap.neighbors() {
+    in_place = @run_after_edit(neighbor, gap.to) else continue
     last = @run_after_edit(neighbor, in_place.to + in_place.size) else in_place
     if last.to + last.size >= best_end { (best, best_end) = (in_place, last.to + last.size) }
   }
