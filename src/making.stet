@@ -50,6 +50,7 @@ pub fn pack(file: File) {
   if not state.needs_packing(file) { return }
 
   contents = store.read_state(state, saved => saved.public_contents(file))
+    else panic("a file that's on offer is saved, and isn't a map")
   made =
     cores.compute(() => Packing(file, contents)) else fail error.other("the server is stopping")
   database.change(rules.no_caller(), (draft, _) => draft.save_packing(made))

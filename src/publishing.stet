@@ -45,7 +45,7 @@ fn save(image: Blob, map: Blob, fields: Blob) {
   }
 
   release = Release { image: image.file, map: map.file, fields: fields.file }
-  store.read_state(database.state(), state => state.read_back(release))
+  store.read_state(database.state(), state => state.check_saved_files(release))
   database.change(rules.no_caller(), (state, _) => state.publish(image, map, fields))
 }
 

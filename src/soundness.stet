@@ -25,7 +25,8 @@ pub fn is_known_sound(file: File) -> Bool { Sound.has(file) }
 
 // Fails if the file is damaged. Returns false if a release has removed it since it was chosen.
 pub fn read_back(file: File) -> Bool {
-  contents = store.read_state(database.state(), state => state.as_served(file)) else return false
+  contents =
+    store.read_state(database.state(), state => state.public_contents(file)) else return false
   if not file.matches(contents) { fail error.other("it has the wrong checksum") }
   Sound.add(file)
   true

@@ -96,6 +96,8 @@ pub State is saved_state.Stored {
   }
 }
 
+// ## Releases
+
 // Publishing an image again makes it the latest, and replaces its map.
 pub fn State.publish(edit self, image: Blob, map: Blob, fields: Blob) {
   require image.file.kind is :image, map.file.kind is :map, fields.file.kind is :fields
@@ -126,9 +128,15 @@ fn State.offered_files(self) -> Set<FileName> {
   offered
 }
 
-// Reads any of a release's files that are saved already, since `publish` doesn't write those again.
-// The store only notices damage when a block is read, and then it fails the read.
-pub fn State.read_back(self, release: Release) {
+pub fn State.release(self, image: Checksum) -> Release? {
+  claim result == @releases.row(image)
+
+  @releases.get(image)
+}
+
+// Fails if the disk has damaged one of a release's files that's saved already, since `publish`
+// doesn't write those again.
+pub fn State.check_saved_files(self, release: Release) {
   for file in [release.image, release.map, release.fields] {
     if @files.has(name_of(file)) and not file.matches(@contents(file)) {
       panic("a file's blocks make up bytes with its checksum")
@@ -136,11 +144,30 @@ pub fn State.read_back(self, release: Release) {
   }
 }
 
-pub fn State.release(self, image: Checksum) -> Release? {
-  claim result == @releases.row(image)
+// A release's image and map. The map's bytes never leave this module.
+pub type Upload { image: List<u8>, map: List<u8> }
 
-  @releases.get(image)
+pub fn State.upload(self, release: Release) -> Upload {
+  Upload { image: @contents(release.image), map: @contents(release.map) }
 }
+
+// Devices know a release by its checksums, so a patch mustn't be made from anything else. That
+// could happen if a later server read the same map in another way.
+pub fn Upload.build(self, release: Release) -> Build {
+  claim if succeeds {
+    release.is_of(Firmware { image: result.image.bytes, field_table: result.image.field_table() })
+  }
+
+  build = maps.parse(@image, @map) catch _ { panic("the map was checked when it was published") }
+  if not release.image.matches(build.image.bytes)
+      or not release.fields.matches(build.image.field_table()) {
+    fail error.other("a release doesn't read back as it was published")
+  }
+
+  build
+}
+
+// ## Patches
 
 pub fn State.comparison(self, image: Checksum) -> Comparison? {
   claim result == @comparisons.row(image)
@@ -170,6 +197,8 @@ pub fn State.save_comparison(edit self, finding: Finding) {
   @comparisons.put(source.image.checksum, Comparison { patch: patch?.0 })
 }
 
+// ## Packed copies
+
 // What's sent for this file to a caller that can unpack, or none if it hasn't been packed yet.
 pub fn State.parcel(self, plain: File) -> Parcel? {
   spec saved = @parcels.row(name_of(plain))
@@ -195,29 +224,10 @@ pub fn State.save_packing(edit self, made: Packing) {
   @parcels.put(name_of(parcel.plain), parcel)
 }
 
-// A release's image and map. The map's bytes never leave this module.
-pub type Upload { image: List<u8>, map: List<u8> }
+// ## Reading files
+// The store only notices damage when a block is read, and then it fails the read.
 
-pub fn State.upload(self, release: Release) -> Upload {
-  Upload { image: @contents(release.image), map: @contents(release.map) }
-}
-
-// Devices know a release by its checksums, so a patch mustn't be made from anything else. That
-// could happen if a later server read the same map in another way.
-pub fn Upload.build(self, release: Release) -> Build {
-  claim if succeeds {
-    release.is_of(Firmware { image: result.image.bytes, field_table: result.image.field_table() })
-  }
-
-  build = maps.parse(@image, @map) catch _ { panic("the map was checked when it was published") }
-  if not release.image.matches(build.image.bytes)
-      or not release.fields.matches(build.image.field_table()) {
-    fail error.other("a release doesn't read back as it was published")
-  }
-
-  build
-}
-
+// Returns a file that has to be there. It may be a map, so other modules use `public_contents`.
 fn State.contents(self, file: File) -> List<u8> {
   var contents = List<u8>()
   for index in 0..file.block_count() {
@@ -227,11 +237,18 @@ fn State.contents(self, file: File) -> List<u8> {
   contents
 }
 
-// Returns the bytes of a file that a caller may have.
-pub fn State.public_contents(self, file: File) -> List<u8> {
-  require file.kind.is_public
+fn State.block(self, name: FileName, index: Int) -> List<u8>? {
+  @blocks.get((name.0, name.1, index))?.contents
+}
 
-  @contents(file)
+// Returns what a caller would get for all of a file's blocks, or none if it can't have that file.
+pub fn State.public_contents(self, file: File) -> List<u8>? {
+  var contents = List<u8>()
+  for index in 0..file.block_count() {
+    contents.append(try @public_block(file.kind, file.checksum, index))
+  }
+
+  contents
 }
 
 // Returns a block that a caller may have, of a plain file or a packed one.
@@ -245,19 +262,7 @@ pub fn State.public_block(self, kind: Kind, file: Checksum, index: Int) -> List<
   @block((kind.name, file), index) else @block((kind.packed_name, file), index)
 }
 
-// Returns what a caller would get for all of a file's blocks, or none if it's no longer there.
-pub fn State.as_served(self, file: File) -> List<u8>? {
-  var contents = List<u8>()
-  for index in 0..file.block_count() {
-    contents.append(try @public_block(file.kind, file.checksum, index))
-  }
-
-  contents
-}
-
-fn State.block(self, name: FileName, index: Int) -> List<u8>? {
-  @blocks.get((name.0, name.1, index))?.contents
-}
+// ## Adding and removing files
 
 // Removes a patch to an earlier release, a map or field table that was replaced, or a packed copy
 // that's no longer offered. Returns false if there's none left.

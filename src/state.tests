@@ -81,7 +81,7 @@ fn long(word: Str) -> Text { word.repeat(100) }
 
 // Packs a file, and returns the copy.
 fn packed(edit state: State, plain: File) -> File {
-  state.save_packing(Packing(plain, state.public_contents(plain)))
+  state.save_packing(Packing(plain, state.contents(plain)))
   parcel = state.parcel(plain) else panic("it wasn't saved")
   expect parcel.sent.is_packed() and is_served(state, parcel.sent)
   parcel.sent
