@@ -24,6 +24,8 @@ pub data File { kind: Kind, checksum: Checksum, size: FileSize, plain_size: File
 
 pub fn File.is_packed(self) -> Bool { @plain_size is not none }
 
+pub fn File.is_plain_image(self) -> Bool { @kind is :image and not @is_packed() }
+
 pub fn describe(kind: Kind, contents: [u8]) -> File {
   require 1 <= contents.size <= max_size
   claim result.kind == kind and result.is_of(contents) and not result.is_packed()

@@ -16,6 +16,19 @@ type FileName = (Text, Checksum)
 // A file's name, and the block's number.
 type BlockKey = (Text, Checksum, Int)
 
+fn plain_name(kind: Kind, checksum: Checksum) -> FileName { (kind.name, checksum) }
+
+fn packed_name(kind: Kind, checksum: Checksum) -> FileName { (kind.packed_name, checksum) }
+
+fn name_of(file: File) -> FileName {
+  File { kind, checksum, .. } = file
+  if file.is_packed() { packed_name(kind, checksum) } else { plain_name(kind, checksum) }
+}
+
+fn block_key(name: FileName, index: Int) -> BlockKey { (name.0, name.1, index) }
+
+spec fn name_in(key: BlockKey) -> FileName { (key.0, key.1) }
+
 // The team uploads an image and its map, and the server makes the field table from them.
 pub data Release { image: File, map: File, fields: File }
 
@@ -67,7 +80,7 @@ pub type State {
   releases: store.Table<Checksum, Release> = store.Table(),        // by the checksum of the image
   comparisons: store.Table<Checksum, Comparison> = store.Table(),  // by that of the older image
   parcels: store.Table<FileName, Parcel> = store.Table(),          // by the name of the plain file
-  files: store.Table<(Text, Checksum), File> = store.Table(),      // those that have blocks
+  files: store.Table<FileName, File> = store.Table(),              // those that have blocks
   blocks: store.Table<BlockKey, Block, store.OnDisk> = store.Table(),
 }
 
@@ -114,12 +127,12 @@ pub fn State.publish(edit self, image: Blob, map: Blob, fields: Blob) {
   @latest = release
   @comparisons.clear()
 
-  offered = @offered_files()
+  offered = @plain_files_on_offer()
   for name in @parcels.all().keys().filter(name => not offered.has(name)) { @parcels.remove(name) }
 }
 
 // The plain files that some device could be offered now.
-fn State.offered_files(self) -> Set<FileName> {
+fn State.plain_files_on_offer(self) -> Set<FileName> {
   var offered = @saved_patches()
   for release in @releases.all().values() {
     offered.add(name_of(if release == @latest { release.image } else { release.fields }))
@@ -210,7 +223,7 @@ pub fn State.parcel(self, plain: File) -> Parcel? {
 
 // This is false if the file has been packed, or a release has withdrawn it since it was asked for.
 pub fn State.needs_packing(self, plain: File) -> Bool {
-  @parcel(plain) is none and @offered_files().has(name_of(plain))
+  @parcel(plain) is none and @plain_files_on_offer().has(name_of(plain))
 }
 
 pub fn State.save_packing(edit self, made: Packing) {
@@ -238,7 +251,7 @@ fn State.contents(self, file: File) -> List<u8> {
 }
 
 fn State.block(self, name: FileName, index: Int) -> List<u8>? {
-  @blocks.get((name.0, name.1, index))?.contents
+  @blocks.get(block_key(name, index))?.contents
 }
 
 // Returns what a caller would get for all of a file's blocks, or none if it can't have that file.
@@ -259,7 +272,7 @@ pub fn State.public_block(self, kind: Kind, file: Checksum, index: Int) -> List<
   claim result == if kind is :map { none } else { plain else packed }
 
   if not kind.is_public { return none }
-  @block((kind.name, file), index) else @block((kind.packed_name, file), index)
+  @block(plain_name(kind, file), index) else @block(packed_name(kind, file), index)
 }
 
 // ## Adding and removing files
@@ -269,16 +282,17 @@ pub fn State.public_block(self, kind: Kind, file: Checksum, index: Int) -> List<
 pub fn State.remove_unused_file(edit self) -> Bool {
   claim if (old self).is_valid() { @is_valid() and @keeps_images_of(old self) }
 
-  used = @used_files()
+  to_keep = @files_to_keep()
   file = @files.all()
       .values()
-      .first_where(file => not is_plain_image(file) and not used.has(name_of(file)))
+      .first_where(file => not file.is_plain_image() and not to_keep.has(name_of(file)))
     else return false
   @remove_file(file)
   true
 }
 
-fn State.used_files(self) -> Set<FileName> {
+// Plain images are kept for good, so they needn't be among these.
+fn State.files_to_keep(self) -> Set<FileName> {
   claim every image: Checksum {
     if @releases.row(image) is some(release) {
       result.has(name_of(release.map)) and result.has(name_of(release.fields))
@@ -293,13 +307,13 @@ fn State.used_files(self) -> Set<FileName> {
     if @parcels.row(name) is some(parcel) { result.has(name_of(parcel.sent)) }
   }
 
-  var used = Set<FileName>()
+  var names = Set<FileName>()
   for release in @releases.all().values() {
-    used.add(name_of(release.map))
-    used.add(name_of(release.fields))
+    names.add(name_of(release.map))
+    names.add(name_of(release.fields))
   }
 
-  used.union(@saved_patches()).union(@sent_files())
+  names.union(@saved_patches()).union(@files_sent_with_gzip())
 }
 
 fn State.saved_patches(self) -> Set<FileName> {
@@ -315,7 +329,8 @@ fn State.saved_patches(self) -> Set<FileName> {
   names
 }
 
-fn State.sent_files(self) -> Set<FileName> {
+// The packed copies, and the files that were found not to shrink.
+fn State.files_sent_with_gzip(self) -> Set<FileName> {
   claim every name: FileName {
     if @parcels.row(name) is some(parcel) { result.has(name_of(parcel.sent)) }
   }
@@ -325,32 +340,26 @@ fn State.sent_files(self) -> Set<FileName> {
   names
 }
 
-fn name_of(file: File) -> FileName {
-  (if file.is_packed() { file.kind.packed_name } else { file.kind.name }, file.checksum)
-}
-
-pub fn is_plain_image(file: File) -> Bool { file.kind is :image and not file.is_packed() }
-
 fn State.remove_file(edit self, file: File) {
   claim @files.differs_only_at(old @files, name_of(file)) and @files.row(name_of(file)) is none
   claim if (old self).files_are_whole() and (old @files).row(name_of(file)) == file {
     @files_are_whole()
   }
 
-  claim if not is_plain_image(file) { @keeps_images_of(old self) }
+  claim if not file.is_plain_image() { @keeps_images_of(old self) }
 
   @files.remove(name_of(file))
   for index in 0..file.block_count() {
     invariant every key: BlockKey {
       @blocks.row(key)
-        == if (key.0, key.1) == name_of(file) and 0 <= key.2 < index {
+        == if name_in(key) == name_of(file) and 0 <= key.2 < index {
           none
         } else {
           (old @blocks).row(key)
         }
     }
 
-    @blocks.remove((name_of(file).0, file.checksum, index))
+    @blocks.remove(block_key(name_of(file), index))
   }
 }
 
@@ -363,7 +372,7 @@ fn State.add_file(edit self, blob: Blob) {
   @files.insert(name_of(file), file)
   for index in 0..file.block_count() {
     invariant every key: BlockKey {
-      if (key.0, key.1) == name_of(file) and 0 <= key.2 < index {
+      if name_in(key) == name_of(file) and 0 <= key.2 < index {
         @blocks.row(key) is some(block) and block.contents == block_of(contents, key.2)
       } else {
         @blocks.row(key) == (old @blocks).row(key)
@@ -371,7 +380,7 @@ fn State.add_file(edit self, blob: Blob) {
     }
 
     block = contents.chunk_up_to(index, files.block_size)
-    @blocks.put((name_of(file).0, file.checksum, index), Block { contents: copy block })
+    @blocks.put(block_key(name_of(file), index), Block { contents: copy block })
   }
 }
 
@@ -439,7 +448,7 @@ pub spec fn Release.is_of(self, firmware: Firmware) -> Bool {
 }
 
 pub spec fn Release.has_right_kinds(self) -> Bool {
-  is_plain_image(@image)
+  @image.is_plain_image()
     and @map.kind is :map
     and @fields.kind is :fields
     and not @fields.is_packed()
@@ -456,7 +465,7 @@ spec fn State.files_are_whole(self) -> Bool {
   })
     and every key: BlockKey {
       if @blocks.row(key) is not none {
-        @files.row((key.0, key.1)) is some(file) and 0 <= key.2 < file.block_count()
+        @files.row(name_in(key)) is some(file) and 0 <= key.2 < file.block_count()
       }
     }
 }
@@ -467,7 +476,7 @@ spec fn has_blocks_of(
   contents: [u8],
 ) -> Bool {
   contents.size == file.size and file.is_of(contents) and every index in 0..file.block_count() {
-    blocks.row((name_of(file).0, file.checksum, index)) is some(block)
+    blocks.row(block_key(name_of(file), index)) is some(block)
       and block.contents == block_of(contents, index)
   }
 }
